@@ -1,0 +1,71 @@
+// Storage for many short arrays of one width, with no gaps between them.
+//
+// A sparse table's arrays all grow at about the same pace. If each had its own allocation, the
+// sizes that they've outgrown would be left behind as holes, which measured 4 to 13 bytes a point.
+// A pool fills each hole at once with its last block. It only allocates whole pages, which are the
+// same size in every pool, so a page that one pool frees suits the next one that grows.
+
+pub const page_items = 1024
+
+pub type Width = Int where 1 <= it <= 64
+
+// The blocks are numbered from 0, and fill the pages in order. A block never spans two pages.
+pub type Pool<T> {
+  width: Width,
+  blocks_per_page: Int,
+  pub readonly block_count: Size,
+  pages: List<List<T>>,
+} where 1 <= blocks_per_page <= page_items
+
+pub fn Pool.new<T>(width: Width) -> Pool<T> {
+  Pool { width, blocks_per_page: page_items / width, block_count: 0, pages: [] }
+}
+
+pub inline fn Pool.block(self, block: Size) -> edit [T] {
+  start = block % @blocks_per_page * @width
+  @pages[block / @blocks_per_page][start..start + @width]
+}
+
+// Adds a block that holds `others` with `item` inserted at `at`, and returns its number.
+pub fn Pool.push<T: Plain>(edit self, others: [T], at: Size, item: T) -> Size {
+  require others.size + 1 == @width, at <= others.size
+
+  page_number = @block_count / @blocks_per_page
+  if page_number == @pages.size {
+    var fresh = List<T>()
+    fresh.reserve_exact(page_items)
+    @pages.push(fresh)
+  }
+
+  edit page = @pages[page_number]
+  page.extend(others[..at])
+  page.push(item)
+  page.extend(others[at..])
+  @block_count += 1
+  @block_count - 1
+}
+
+// Removes a block. Unless it was the last one, the last one moves into its place and takes its
+// number.
+pub fn Pool.swap_remove<T: Plain>(edit self, block: Size) {
+  require block < @block_count
+
+  last = @block_count - 1
+  (from_page, from) = (last / @blocks_per_page, last % @blocks_per_page * @width)
+  (to_page, to) = (block / @blocks_per_page, block % @blocks_per_page * @width)
+  if to_page != from_page {
+    @pages.edit_two(to_page, from_page, (edit target, edit source) => {
+      target[to..to + @width].copy_from(source[from..])
+    })
+  } else if to != from {
+    @pages[to_page].copy_items(from, to, @width)
+  }
+
+  @pages[from_page].truncate(from)
+  @block_count = last
+
+  // The page that the block left is kept even if it's empty, since the next push will need it.
+  @pages.truncate(from_page + 1)
+}
+
+pub fn Pool.page_count(self) -> Size { @pages.size }

@@ -1,0 +1,35 @@
+type Step = push(at: u8, copies: u8) | remove(block: u16, times: u8)
+
+test "a pool holds the same blocks as a list of lists" (width: Width, steps: List<Step>) {
+  var pool = Pool.new<Int>(width), model = List<List<Int>>(), next = 0
+  for step in steps {
+    match step {
+      :push(at, copies) => for _ in 0..copies {
+        var items = List.filled_by(width - 1, i => next + i)
+        expect pool.push(items, Int(at) % width, -next) == model.size
+        items.insert(Int(at) % width, -next)
+        model.push(items)
+        next += width
+      }
+      :remove(block, times) => for _ in 0..min(Int(times), model.size) {
+        pool.swap_remove(Int(block) % model.size)
+        model.swap_remove(Int(block) % model.size)
+      }
+    }
+
+    expect pool.block_count == model.size
+    expect pool.page_count() <= model.size / (page_items / width) + 1
+  }
+
+  for block, items in model { expect pool.block(block) == items }
+  expect pool.pages.flatten() == model.flatten()
+  expect pool.pages.all(page => page.size <= page_items)
+}
+
+test "a pool that's emptied gives back all of its pages but one" {
+  var pool = Pool.new<Int>(2)
+  for i in 0..5000 { _ = pool.push([i], 0, i) }
+  expect pool.page_count() == 10
+  for _ in 0..5000 { pool.swap_remove(0) }
+  expect pool.page_count() == 1
+}
