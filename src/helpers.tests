@@ -1,0 +1,8 @@
+import bytes
+
+// Returns what one more item adds to a list. A value's own memory_size includes a fixed overhead.
+pub fn item_bytes<T: Plain>(item: T) -> Int {
+  small = bytes.memory_size(List.filled(1024, item)) else panic("plain values can be measured")
+  large = bytes.memory_size(List.filled(2048, item)) else panic("plain values can be measured")
+  (large - small) / 1024
+}
