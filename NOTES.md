@@ -15,7 +15,7 @@
 6. An empty slot costs only a few bits, and the bytes that are reported are the bytes that are spent.
 
 ## Other rules
-- Coordinates are rounded to seven decimal places, about a centimetre, with halves away from zero. Two lines conflict only if they differ after that.
+- Coordinates are rounded to seven decimal places, about a centimetre. Two lines conflict only if they differ after that.
 - A midpoint is the average of the two latitudes and of the two longitudes, taken the short way around the globe.
 - A midpoint exactly on a border belongs to the region east of it, or north of it if the border runs east to west.
 - Each segment is rounded to a millimetre before it's added, so the regions add up to the total exactly.

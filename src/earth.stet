@@ -1,0 +1,69 @@
+// Positions on the globe, and the length and midpoint of the segment between two of them.
+import math { pi }
+
+// Angles are whole numbers of ten-millionths of a degree, as in OpenStreetMap's database. That's
+// about a centimetre, and fits in 32 bits.
+const units_per_degree = 10_000_000
+const quarter_turn = 90 * units_per_degree
+const half_turn = 180 * units_per_degree
+const full_turn = 360 * units_per_degree
+
+const mean_radius_mm = 6_371_008_800.0
+
+pub type Latitude = Int where -quarter_turn <= it <= quarter_turn
+pub type Longitude = Int where -half_turn <= it <= half_turn
+pub data Position { latitude: Latitude, longitude: Longitude }
+
+// A midpoint's angles are kept doubled, so that it's never rounded across a border. The meridian of
+// 180 degrees is always written as -180.
+pub data Midpoint { twice_latitude: Int, twice_longitude: Int }
+  where -half_turn <= twice_latitude <= half_turn and -full_turn <= twice_longitude < full_turn
+
+// Reads a latitude and a longitude in degrees.
+pub fn Position.parse(latitude: [u8], longitude: [u8]) -> Position? {
+  Position {
+    latitude: try Latitude.of(try parse_angle(latitude)),
+    longitude: try Longitude.of(try parse_angle(longitude)),
+  }
+}
+
+pub fn Position.degrees(self) -> Text { "{angle_text(@latitude)} {angle_text(@longitude)}" }
+
+pub fn midpoint(a: Position, b: Position) -> Midpoint {
+  // It's as far from one end as from the other, and it lies on the short way between them.
+  claim result.twice_latitude - 2 * a.latitude == 2 * b.latitude - result.twice_latitude
+  claim twice_gap(result.twice_longitude, 2 * a.longitude)
+    == twice_gap(result.twice_longitude, 2 * b.longitude)
+  claim 2 * twice_gap(result.twice_longitude, 2 * a.longitude)
+    == twice_gap(2 * a.longitude, 2 * b.longitude)
+
+  var twice_longitude = a.longitude + b.longitude
+  if (a.longitude - b.longitude).abs() > half_turn { twice_longitude += full_turn }
+  if twice_longitude >= full_turn { twice_longitude -= 2 * full_turn }
+  Midpoint { twice_latitude: a.latitude + b.latitude, twice_longitude }
+}
+
+// The angle between two doubled longitudes, whichever way around is shorter.
+spec fn twice_gap(a: Int, b: Int) -> Int { min((a - b).abs(), 2 * full_turn - (a - b).abs()) }
+
+// Returns the great-circle distance, by the haversine formula.
+pub fn distance_mm(a: Position, b: Position) -> Size {
+  north = (radians(b.latitude - a.latitude) / 2.0).sin()
+  east = (radians(b.longitude - a.longitude) / 2.0).sin()
+  haversine = north * north + radians(a.latitude).cos() * radians(b.latitude).cos() * east * east
+
+  // Rounding can take it just past 1 for points on opposite sides of the globe.
+  angle = 2.0 * min(haversine, 1.0).sqrt().asin()
+  (angle * mean_radius_mm).round().to_int(0, 1 << 35) else panic("it's at most half the globe")
+}
+
+fn radians(angle: Int) -> F64 { F64(angle) * (pi / F64(half_turn)) }
+
+fn parse_angle(degrees: [u8]) -> Int? {
+  (try degrees.to_float() * F64(units_per_degree)).round().to_int()
+}
+
+fn angle_text(angle: Longitude) -> Text {
+  sign = if angle < 0 { "-" } else { "" }
+  "{sign}{angle.abs() / units_per_degree}.{(angle.abs() % units_per_degree).zero_pad(7)}"
+}
