@@ -1,0 +1,15 @@
+test "a point's line reads back" (point: Point, gap: Bool) {
+  space = if gap { " \t " } else { " " }
+  expect parse_point("{point.number}{space}{point.position.degrees()}{space}") == point
+}
+
+test "a bad point is refused" {
+  expect parse_point(each("1", "1 2", "1 2 3 4")) fails :bad_point
+  expect parse_point(each("x 2 3", "1.5 2 3", "9223372036854775808 2 3")) fails :bad_number
+  expect parse_point(each("1 91 3", "1 2 181", "1 north 3")) fails :bad_position
+}
+
+test "blank lines and comments are recognized" {
+  expect is_blank_or_comment(each("", " \t", "# 1 2 3", "  #"))
+  expect not is_blank_or_comment("1 2 3 # not a comment")
+}
