@@ -1,8 +1,11 @@
 // The lines of the input files. Each is a row of words with spaces or tabs between them.
 import ./earth { Position }
+import ./regions { Outline }
 
 pub table Problem | message: LogLine {
   bad_point       | "expected a point's number, latitude and longitude"
+  bad_outline     | "expected a name, a colon, and three or more corners with commas between them"
+  bad_name        | "a region's name has to be UTF-8"
   bad_number      | "a number has to be a whole one that fits in 64 bits"
   bad_position    | "expected a latitude from -90 to 90, and then a longitude from -180 to 180"
 }
@@ -17,6 +20,19 @@ pub fn parse_point(line: [u8]) -> Point {
   (some(number), some(latitude), some(longitude), none) =
     (words.next(), words.next(), words.next(), words.next()) else fail Problem.bad_point
   Point { number: parse_number(number), position: parse_position(latitude, longitude) }
+}
+
+// Reads a line such as "Old Town: 52.5 13.3, 52.5 13.5, 52.6 13.4".
+pub fn parse_outline(line: [u8]) -> Outline {
+  (label, some(rest)) = line.cut_last(':') else fail Problem.bad_outline
+  name = label.trim().utf8() else fail Problem.bad_name
+  corners = rest.split(',').map(corner => {
+    [latitude, longitude] = corner.words().list() else fail Problem.bad_outline
+    parse_position(latitude, longitude)
+  })
+
+  if name.is_empty() or corners.size < 3 { fail Problem.bad_outline }
+  Outline { name, corners }
 }
 
 fn parse_number(word: [u8]) -> Int { word.to_int() else fail Problem.bad_number }
