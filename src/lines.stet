@@ -4,6 +4,7 @@ import ./regions { Outline }
 
 pub table Problem | message: LogLine {
   bad_point       | "expected a point's number, latitude and longitude"
+  bad_road        | "expected a road's number, and then the numbers of its points"
   bad_outline     | "expected a name, a colon, and three or more corners with commas between them"
   bad_name        | "a region's name has to be UTF-8"
   bad_number      | "a number has to be a whole one that fits in 64 bits"
@@ -11,6 +12,8 @@ pub table Problem | message: LogLine {
 }
 
 pub data Point { number: Int, position: Position }
+
+pub data Road { number: Int, points: List<Int> }
 
 pub fn is_blank_or_comment(line: [u8]) -> Bool { line.trim_start().first() is none | some('#') }
 
@@ -20,6 +23,16 @@ pub fn parse_point(line: [u8]) -> Point {
   (some(number), some(latitude), some(longitude), none) =
     (words.next(), words.next(), words.next(), words.next()) else fail Problem.bad_point
   Point { number: parse_number(number), position: parse_position(latitude, longitude) }
+}
+
+// Reads a line such as "900 17 18 19".
+pub fn parse_road(line: [u8]) -> Road {
+  var words = line.words()
+  number = parse_number(words.next() else fail Problem.bad_road)
+  var points = List<Int>()
+  while words.next() is some(word) { points.push(parse_number(word)) }
+  if points.is_empty() { fail Problem.bad_road }
+  Road { number, points }
 }
 
 // Reads a line such as "Old Town: 52.5 13.3, 52.5 13.5, 52.6 13.4".

@@ -27,3 +27,9 @@ test "a bad outline is refused" {
   expect parse_outline("a: 0 0, 0 1, 91 1") fails :bad_position
   expect parse_outline(concat([[0xff], ": 0 0, 0 1, 1 1"])) fails :bad_name
 }
+
+test "a road's line is read, or refused" {
+  expect parse_road(" 900\t17 -18  17 ") == Road { number: 900, points: [17, -18, 17] }
+  expect parse_road(each("", "900")) fails :bad_road
+  expect parse_road(each("A1 17 18", "900 17,18")) fails :bad_number
+}

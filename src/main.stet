@@ -1,20 +1,25 @@
-// roadtotals POINTS
+// roadtotals POINTS ROADS REGIONS
 //
 // Reads each file once, a line at a time, so that only the tables have to fit in memory.
 import cli
 import io
 import system
 import ./lines
-import ./points { Points }
-import ./report { Finding, Summary }
+import ./regions { Outline, Regions }
+import ./report
+import ./survey { Finding, Summary, Survey }
 
 // Adds up the length of mapped roads by region, and reports faults in the map.
 data Options {
-  points: cli.File,  // lines of NUMBER LATITUDE LONGITUDE
-  summary: Bool,     // count the faults, but don't list them
+  points: cli.File,   // lines of NUMBER LATITUDE LONGITUDE
+  roads: cli.File,    // lines of NUMBER POINT POINT...
+  regions: cli.File,  // lines of NAME: LATITUDE LONGITUDE, LATITUDE LONGITUDE, ...
+  summary: Bool,      // count the faults, but don't list them
 }
 
-Options is cli.Cli { points as "POINTS", summary as "-s --summary" }
+Options is cli.Cli {
+  points as "POINTS", roads as "ROADS", regions as "REGIONS", summary as "-s --summary"
+}
 
 type BadLine { file: Text, line_number: Int, problem: lines.Problem }
 
@@ -29,34 +34,31 @@ fn each_line(file: cli.File, handle: fn(Int, [u8]) fails lines.Problem | io.Erro
   }
 }
 
-fn read_points(file: cli.File, flag: fn(Finding) fails io.Error) -> Points {
-  var points = Points.new()
-  each_line(file, (line_number, line) => {
-    point = lines.parse_point(line)
-    if points.add(point.number, point.position) is some(kept) {
-      flag(:conflict(line_number, point, kept))
-    }
-  })
-
-  points
+fn read_regions(file: cli.File) -> Regions {
+  var outlines = List<Outline>()
+  each_line(file, (_, line) => outlines.push(lines.parse_outline(line)))
+  Regions.new(outlines)
 }
 
-fn run(options: Options, print: fn([u8]) fails io.Error) {
-  var summary = Summary {}
-  points = read_points(options.points, finding => {
-    summary.count(finding)
-    if not options.summary { print(finding.line()) }
+fn run(options: Options, flag: fn(Finding) fails io.Error) -> Summary {
+  var survey = Survey.new(read_regions(options.regions))
+  each_line(options.points, (line_number, line) => {
+    survey.add_point(line_number, lines.parse_point(line), flag)
   })
 
-  summary.points = points.count()
-  summary.slots = points.slot_count()
-  summary.point_bytes = points.bytes_spent()
-  print(summary.lines())
+  each_line(options.roads, (_, line) => survey.add_road(lines.parse_road(line), flag))
+  survey.finish()
 }
 
 fn main() -> u8 {
   options = cli.read<Options>("roadtotals") catch e { return cli.report(e) }
-  io.with_stdout(print => run(options, print)) catch e {
+  io.with_stdout(print => {
+    summary = run(options, finding => {
+      if not options.summary { print(report.finding_line(finding)) }
+    })
+
+    print(report.summary_lines(summary))
+  }) catch e {
     return match e {
       BadLine(bad) => {
         place = system.unquoted_line("{bad.file}:{bad.line_number}")

@@ -3,26 +3,46 @@ import server/scenarios { CommandResult, run_command, write_file }
 
 fn with_tool(scene: fn()) { scenarios.run(main, autostart: false, scene) }
 
-fn run_on(points: [u8], flags: Str = "") -> CommandResult {
+fn run_on(points: [u8], roads: [u8] = "", regions: [u8] = "", flags: Str = "") -> CommandResult {
   write_file("points", points)
-  run_command("points {flags}")
+  write_file("roads", roads)
+  write_file("regions", regions)
+  run_command("points roads regions {flags}")
 }
 
-test "a conflict is flagged, and an exact repeat isn't" with scenarios {
-  with_tool(() => {
-    points = "# number lat lon\r\n1 10 20\r\n\r\n1 10.0 20.00\r\n1 10 21"
-    summary = """
-      points: 1
-      conflicting lines: 1
-      slots for points: 64
-      bytes for points: 16400
-      bytes per point: 16400.00
+const sample_points =
+  "# number lat lon\r\n1 0 8\r\n\r\n1 0.0 8.00\r\n1 5 5\n2 0 9\n3 0 10\n4 0 11\n5 0 12"
 
-      """
-    conflict = "conflict: point 1 stays at 10.0000000 20.0000000, "
-      + "but line 5 has 10.0000000 21.0000000\n"
-    expect run_on(points) == CommandResult { stdout: conflict + summary }
-    expect run_on(points, flags: "--summary") == CommandResult { stdout: summary }
+const sample_roads = "70 1 2 3 4\n71 1 9 4 5 8 9\n"
+const sample_regions = "West: -1 0, -1 10, 1 10, 1 0\nFar Isle: 50 0, 50 1, 51 1\n"
+
+test "a whole report, with and without its findings" with scenarios {
+  findings = """
+    conflict: point 1 stays at 0.0000000 8.0000000, but line 5 has 5.0000000 5.0000000
+    missing: road 71 lacks points 9 8
+
+    """
+  summary = """
+    region     segments      metres
+    West              2  222390.160
+    Far Isle          0       0.000
+    (outside)         2  222390.160
+    (total)           4  444780.320
+
+    roads: 2
+    roads with missing points: 1
+    points: 5
+    conflicting lines: 1
+    slots for points: 64
+    bytes for points: 81936
+    bytes per point: 16387.20
+
+    """
+  with_tool(() => {
+    expect run_on(sample_points, sample_roads, sample_regions)
+      == CommandResult { stdout: findings + summary }
+    expect run_on(sample_points, sample_roads, sample_regions, flags: "--summary")
+      == CommandResult { stdout: summary }
   })
 }
 
@@ -37,7 +57,14 @@ test "a bad line or a missing file stops the run, with no totals" with scenarios
       stderr: "roadtotals: points:3: expected a point's number, latitude and longitude\n",
     }
 
-    expect run_command("x")
+    expect run_on("", roads: "7\n") == CommandResult {
+      exit_code: 1,
+      stderr: "roadtotals: roads:1: expected a road's number, and then the numbers of its points\n",
+    }
+
+    expect run_on("", regions: "West\n").stderr
+      .starts_with("roadtotals: regions:1: expected a name")
+    expect run_command("points roads x")
       == CommandResult { exit_code: 2, stderr: "roadtotals: \"x\": no such file or folder\n" }
   })
 }

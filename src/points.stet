@@ -16,6 +16,11 @@ pub fn Points.add(edit self, number: Int, position: Position) -> Position? {
   if kept == position { none } else { kept }
 }
 
+// Returns the position of each of a road's points, or none for one that's missing.
+pub fn Points.visit(edit self, numbers: [Int]) -> List<Position?> {
+  numbers.map(number => @by_number.get(number)?.position())
+}
+
 pub fn Points.count(self) -> Size { @by_number.size }
 
 pub fn Points.slot_count(self) -> Int { @by_number.slot_count() }

@@ -1,35 +1,49 @@
 // The wording of everything that goes to standard output.
-import ./earth { Position }
-import ./lines { Point }
+import unicode
+import ./survey { Finding, Summary }
+import ./totals { Total }
 
-// A fault in the map. Each is printed as soon as it's found, so that none has to be kept.
-pub type Finding = conflict(line_number: Int, point: Point, kept: Position)
-
-pub data Summary { points: Int = 0, conflicts: Int = 0, slots: Int = 0, point_bytes: Int = 0 }
-
-pub fn Finding.line(self) -> Text {
-  match self {
+pub fn finding_line(finding: Finding) -> Text {
+  match finding {
     :conflict(line_number, point, kept) => {
       "conflict: point {point.number} stays at {kept.degrees()}, "
         + "but line {line_number} has {point.position.degrees()}\n"
     }
+    :missing(road, points) => {
+      noun = if points.size == 1 { "point" } else { "points" }
+      "missing: road {road} lacks {noun} {points.map(number => "{number}").join(" ")}\n"
+    }
   }
 }
 
-pub fn Summary.count(edit self, finding: Finding) {
-  match finding {
-    :conflict(..) => @conflicts += 1
-  }
-}
-
-pub fn Summary.lines(self) -> Text {
-  per_point = if @points == 0 { "n/a" } else { (F64(@point_bytes) / F64(@points)).to_fixed(2) }
+pub fn summary_lines(summary: Summary) -> Text {
   """
-    points: {@points}
-    conflicting lines: {@conflicts}
-    slots for points: {@slots}
-    bytes for points: {@point_bytes}
-    bytes per point: {per_point}
+    {region_table(summary)}
+    roads: {summary.counts.roads}
+    roads with missing points: {summary.counts.broken_roads}
+    points: {summary.points}
+    conflicting lines: {summary.counts.conflicts}
+    slots for points: {summary.slots}
+    bytes for points: {summary.point_bytes}
+    bytes per point: {bytes_per_point(summary)}
 
     """
+}
+
+// The row for (outside), which is the first region, goes below the named ones.
+fn region_table(summary: Summary) -> Text {
+  var rows: List<List<Text>> = [["region", "segments", "metres"]]
+  for (name, total) in summary.by_region { rows.push(row(name, total)) }
+  rows[1..].rotate_left(1)
+  rows.push(row("(total)", summary.overall))
+  unicode.format_table(rows, [:left, :right, :right])
+}
+
+fn row(name: Str, total: Total) -> List<Text> {
+  [name, "{total.segments}", "{total.mm / 1000}.{Int(total.mm % 1000).zero_pad(3)}"]
+}
+
+fn bytes_per_point(summary: Summary) -> Text {
+  if summary.points == 0 { return "n/a" }
+  (F64(summary.point_bytes) / F64(summary.points)).to_fixed(2)
 }

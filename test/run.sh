@@ -19,10 +19,13 @@ expect_text() {
 }
 
 printf '1 0 0\n1 0 1\n' > points
-expect_exit 0 "$PROGRAM" points
+printf '7 1 2\n' > roads
+printf 'Here: -1 -1, -1 1, 1 0\n' > regions
+expect_exit 0 "$PROGRAM" points roads regions
+expect_text out 'missing: road 7 lacks point 2'
 expect_text out 'conflict: point 1 '
 
-expect_exit 2 "$PROGRAM" missing
+expect_exit 2 "$PROGRAM" missing roads regions
 expect_text err 'no such file or folder'
 
 expect_exit 0 "$PROGRAM" --help

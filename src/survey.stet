@@ -1,0 +1,67 @@
+// One run's work: it takes all of the points and then the roads, and passes on each fault it finds.
+import ./lines { Point, Road }
+import ./points { Points }
+import ./regions { Regions }
+import ./totals { Total, Totals }
+import ./earth { Position }
+
+// A fault in the map. Each is passed on as soon as it's found, so that none has to be kept.
+pub type Finding =
+  | conflict(line_number: Int, point: Point, kept: Position)
+  | missing(road: Int, points: List<Int>)
+
+pub data Counts { roads: Int = 0, broken_roads: Int = 0, conflicts: Int = 0 }
+
+pub data Summary {
+  by_region: List<(Text, Total)>,
+  overall: Total,
+  counts: Counts,
+  points: Size,
+  slots: Int,
+  point_bytes: Int,
+}
+
+pub type Survey { regions: Regions, points: Points, totals: Totals, counts: Counts }
+
+pub fn Survey.new(take regions: Regions) -> Survey {
+  totals = Totals.new(regions)
+  Survey { regions, points: Points.new(), totals, counts: Counts {} }
+}
+
+pub fn Survey.add_point<E>(edit self, line_number: Int, point: Point, flag: fn(Finding) fails E) {
+  if @points.add(point.number, point.position) is some(kept) {
+    @counts.conflicts += 1
+    flag(:conflict(line_number, point, kept))
+  }
+}
+
+pub fn Survey.add_road<E>(edit self, road: Road, flag: fn(Finding) fails E) {
+  @counts.roads += 1
+  stops = @points.visit(road.points)
+  @totals.add_road(@regions, stops)
+  if stops.any(stop => stop is none) {
+    @counts.broken_roads += 1
+    flag(:missing(road.number, missing_points(road, stops)))
+  }
+}
+
+pub fn Survey.finish(take self) -> Summary {
+  Summary {
+    by_region: List.filled_by(@regions.names.size, i => (@regions.names[i], @totals.by_region[i])),
+    overall: @totals.overall(),
+    counts: @counts,
+    points: @points.count(),
+    slots: @points.slot_count(),
+    point_bytes: @points.bytes_spent(),
+  }
+}
+
+// Lists each missing point once, in the road's order.
+fn missing_points(road: Road, stops: [Position?]) -> List<Int> {
+  var missing = Set<Int>()
+  for i, stop in stops {
+    if stop is none { missing.add(road.points[i]) }
+  }
+
+  missing.keys()
+}
