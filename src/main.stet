@@ -47,7 +47,7 @@ fn run(options: Options, flag: fn(Finding) fails io.Error) -> Summary {
   })
 
   each_line(options.roads, (_, line) => survey.add_road(lines.parse_road(line), flag))
-  survey.finish()
+  survey.finish(flag)
 }
 
 fn main() -> u8 {

@@ -4,7 +4,8 @@ import ./sparse
 
 const entry_bytes = 16
 
-type Stored { latitude: i32, longitude: i32 }
+// A latitude only needs 31 bits, which leaves the lowest one to mark a point that a road has used.
+type Stored { latitude_and_mark: i32, longitude: i32 }
 
 pub type Points { by_number: sparse.Table<Stored> }
 
@@ -16,9 +17,18 @@ pub fn Points.add(edit self, number: Int, position: Position) -> Position? {
   if kept == position { none } else { kept }
 }
 
-// Returns the position of each of a road's points, or none for one that's missing.
+// Marks a road's points as used, and returns the position of each, or none for one that's missing.
 pub fn Points.visit(edit self, numbers: [Int]) -> List<Position?> {
-  numbers.map(number => @by_number.get(number)?.position())
+  numbers.map(number => {
+    edit stored = @by_number.get(number) else return none
+    stored.mark_used()
+    some(stored.position())
+  })
+}
+
+// Calls `report` with the number of each point that was never visited, in rising order.
+pub fn Points.each_unused<E>(take self, report: fn(Int) fails E) {
+  (take @by_number).drain_sorted(stored => not stored.is_used(), report)
 }
 
 pub fn Points.count(self) -> Size { @by_number.size }
@@ -28,9 +38,19 @@ pub fn Points.slot_count(self) -> Int { @by_number.slot_count() }
 pub fn Points.bytes_spent(self) -> Int { @by_number.bytes_spent(entry_bytes) }
 
 fn Stored.of(position: Position) -> Stored {
-  claim result.position() == position
+  claim result.position() == position and not result.is_used()
 
-  Stored { latitude: i32(position.latitude), longitude: i32(position.longitude) }
+  Stored { latitude_and_mark: i32(2 * position.latitude), longitude: i32(position.longitude) }
 }
 
-fn Stored.position(self) -> Position { Position { latitude: @latitude, longitude: @longitude } }
+fn Stored.mark_used(edit self) {
+  claim @is_used() and @position() == (old self).position()
+
+  @latitude_and_mark |= 1
+}
+
+fn Stored.is_used(self) -> Bool { @latitude_and_mark & 1 == 1 }
+
+fn Stored.position(self) -> Position {
+  Position { latitude: @latitude_and_mark >> 1, longitude: @longitude }
+}

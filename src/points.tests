@@ -15,3 +15,15 @@ test "an entry is as large as the report assumes" {
   stored = Stored.of(Position { latitude: 0, longitude: 0 })
   expect item_bytes(sparse.Entry { key: 0, value: stored }) == entry_bytes
 }
+
+test "visiting a point marks it as used, and doesn't move it" (
+  position: Position,
+  other: Position,
+) {
+  var points = Points.new(), unused = List<Int>()
+  for number in [5, -1, 3] { expect points.add(number, position) is none }
+  expect points.visit([3, 4, 3]) == [position, none, position]
+  expect points.add(3, other) == if other == position { none } else { position }
+  points.each_unused(number => unused.push(number))
+  expect unused == [-1, 5]
+}

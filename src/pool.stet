@@ -68,4 +68,7 @@ pub fn Pool.swap_remove<T: Plain>(edit self, block: Size) {
   @pages.truncate(from_page + 1)
 }
 
+// Every item of every block is in one of the pages, and they hold nothing else.
+pub fn Pool.into_pages(take self) -> List<List<T>> { take @pages }
+
 pub fn Pool.page_count(self) -> Size { @pages.size }

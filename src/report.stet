@@ -13,6 +13,7 @@ pub fn finding_line(finding: Finding) -> Text {
       noun = if points.size == 1 { "point" } else { "points" }
       "missing: road {road} lacks {noun} {points.map(number => "{number}").join(" ")}\n"
     }
+    :unused(point) => "unused: point {point}\n"
   }
 }
 
@@ -22,6 +23,7 @@ pub fn summary_lines(summary: Summary) -> Text {
     roads: {summary.counts.roads}
     roads with missing points: {summary.counts.broken_roads}
     points: {summary.points}
+    unused points: {summary.counts.unused_points}
     conflicting lines: {summary.counts.conflicts}
     slots for points: {summary.slots}
     bytes for points: {summary.point_bytes}

@@ -49,6 +49,33 @@ pub fn Table.add<V: Plain>(edit self, key: Int, value: V) -> V? {
   none
 }
 
+// Calls `visit` with each key whose value passes the test, in rising order. A list of the keys
+// could take half as much memory again as the table, so this sorts each page where it is, and
+// merges them.
+pub fn Table.drain_sorted<V: Plain, E>(take self, test: fn(V) -> Bool, visit: fn(Int) fails E) {
+  var pages = List<List<Entry<V>>>()
+  for each in take @pools { pages.append(each.into_pages()) }
+
+  // Each page is sorted backward, so that its least key is the one to pop.
+  var heads = Heap<(Int, Size)>()
+  for i, edit page in pages {
+    page.retain(entry => test(entry.value))
+    page.sort_by_int(entry => ~entry.key)
+    if page.pop() is some(least) { heads.push((least.key, i), has_lower_key) }
+  }
+
+  while heads.peek() is some((key, i)) {
+    visit(key)
+    if pages[i].pop() is some(next) {
+      heads.replace_first((next.key, i), has_lower_key)
+    } else {
+      heads.pop(has_lower_key)
+    }
+  }
+}
+
+fn has_lower_key(a: (Int, Size), b: (Int, Size)) -> Bool { a.0 < b.0 }
+
 pub fn Table.slot_count(self) -> Int { @groups.size * group_slots }
 
 // Returns the size of the groups and of the pools' pages, including the room that's left in them.

@@ -14,6 +14,12 @@ fn expect_same(edit table: Table<Int>, model: Map<Int, Int>) {
   }
 }
 
+fn expect_drains(take table: Table<Int>, model: Map<Int, Int>) {
+  var keys = List<Int>()
+  table.drain_sorted(value => value % 3 != 0, key => keys.push(key))
+  expect keys == model.keys().filter(key => model.get(key) is some(v) and v % 3 != 0).sorted()
+}
+
 fn add_to_both(edit table: Table<Int>, edit model: Map<Int, Int>, key: Int, value: Int) {
   expect table.add(key, value) == model.get(key)
   if not model.has(key) { model[key] = value }
@@ -36,6 +42,7 @@ test "the table agrees with a Map that keeps each key's first value" (steps: Lis
   }
 
   expect_same(edit table, model)
+  expect_drains(table, model)
 }
 
 test "keys that all want the last slots fill whole groups, and wrap around to the first" {
@@ -63,6 +70,7 @@ test "a table of many pages loses nothing, and spends little beyond its entries"
   expect_same(edit table, model)
   expect table.slot_count() == 1 << 18
   expect 16 * table.size + table.slot_count() / 4 <= table.bytes_spent(16) <= 26 * table.size
+  expect_drains(table, model)
 }
 
 test "an empty slot costs two bits" {

@@ -9,8 +9,14 @@ import ./earth { Position }
 pub type Finding =
   | conflict(line_number: Int, point: Point, kept: Position)
   | missing(road: Int, points: List<Int>)
+  | unused(point: Int)
 
-pub data Counts { roads: Int = 0, broken_roads: Int = 0, conflicts: Int = 0 }
+pub data Counts {
+  roads: Int = 0,
+  broken_roads: Int = 0,
+  unused_points: Int = 0,
+  conflicts: Int = 0,
+}
 
 pub data Summary {
   by_region: List<(Text, Total)>,
@@ -45,8 +51,8 @@ pub fn Survey.add_road<E>(edit self, road: Road, flag: fn(Finding) fails E) {
   }
 }
 
-pub fn Survey.finish(take self) -> Summary {
-  Summary {
+pub fn Survey.finish<E>(take self, flag: fn(Finding) fails E) -> Summary {
+  var summary = Summary {
     by_region: List.filled_by(@regions.names.size, i => (@regions.names[i], @totals.by_region[i])),
     overall: @totals.overall(),
     counts: @counts,
@@ -54,6 +60,13 @@ pub fn Survey.finish(take self) -> Summary {
     slots: @points.slot_count(),
     point_bytes: @points.bytes_spent(),
   }
+
+  (take @points).each_unused(number => {
+    summary.counts.unused_points += 1
+    flag(:unused(number))
+  })
+
+  summary
 }
 
 // Lists each missing point once, in the road's order.
