@@ -46,7 +46,10 @@ fn run(options: Options, flag: fn(Finding) fails io.Error) -> Summary {
     survey.add_point(line_number, lines.parse_point(line), flag)
   })
 
-  each_line(options.roads, (_, line) => survey.add_road(lines.parse_road(line), flag))
+  each_line(options.roads, (line_number, line) => {
+    survey.add_road(line_number, lines.parse_road(line), flag)
+  })
+
   survey.finish(flag)
 }
 

@@ -12,13 +12,14 @@ fn run_on(points: [u8], roads: [u8] = "", regions: [u8] = "", flags: Str = "") -
 
 const sample_points = "# number lat lon\r\n1 0 8\r\n\r\n1 0.0 8.00\r\n1 5 5\n2 0 9\n3 0 10\n4 0 11\n5 0 12\n10 1 1\n6 1 1"
 
-const sample_roads = "70 1 2 3 4\n71 1 9 4 5 8 9\n"
+const sample_roads = "70 1 2 3 4\n71 1 9 4 5 8 9\n70 1 2 6\n"
 const sample_regions = "West: -1 0, -1 10, 1 10, 1 0\nFar Isle: 50 0, 50 1, 51 1\n"
 
 test "a whole report, with and without its findings" with scenarios {
   findings = """
     conflict: point 1 stays at 0.0000000 8.0000000, but line 5 has 5.0000000 5.0000000
     missing: road 71 lacks points 9 8
+    repeat: road 70 is on line 1, so line 3 is skipped
     unused: point 6
     unused: point 10
 
@@ -32,9 +33,11 @@ test "a whole report, with and without its findings" with scenarios {
 
     roads: 2
     roads with missing points: 1
+    repeated roads: 1
     points: 7
     unused points: 2
     conflicting lines: 1
+    bytes for road numbers: 32784
     slots for points: 64
     bytes for points: 114704
     bytes per point: 16386.29

@@ -9,6 +9,9 @@ pub fn finding_line(finding: Finding) -> Text {
       "conflict: point {point.number} stays at {kept.degrees()}, "
         + "but line {line_number} has {point.position.degrees()}\n"
     }
+    :repeat(line_number, road, first_line_number) => {
+      "repeat: road {road} is on line {first_line_number}, so line {line_number} is skipped\n"
+    }
     :missing(road, points) => {
       noun = if points.size == 1 { "point" } else { "points" }
       "missing: road {road} lacks {noun} {points.map(number => "{number}").join(" ")}\n"
@@ -22,9 +25,11 @@ pub fn summary_lines(summary: Summary) -> Text {
     {region_table(summary)}
     roads: {summary.counts.roads}
     roads with missing points: {summary.counts.broken_roads}
+    repeated roads: {summary.counts.repeated_roads}
     points: {summary.points}
     unused points: {summary.counts.unused_points}
     conflicting lines: {summary.counts.conflicts}
+    bytes for road numbers: {summary.road_bytes}
     slots for points: {summary.slots}
     bytes for points: {summary.point_bytes}
     bytes per point: {bytes_per_point(summary)}

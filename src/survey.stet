@@ -1,19 +1,24 @@
 // One run's work: it takes all of the points and then the roads, and passes on each fault it finds.
+import ./earth { Position }
 import ./lines { Point, Road }
 import ./points { Points }
 import ./regions { Regions }
+import ./sparse
 import ./totals { Total, Totals }
-import ./earth { Position }
+
+const road_entry_bytes = 16
 
 // A fault in the map. Each is passed on as soon as it's found, so that none has to be kept.
 pub type Finding =
   | conflict(line_number: Int, point: Point, kept: Position)
+  | repeat(line_number: Int, road: Int, first_line_number: Int)
   | missing(road: Int, points: List<Int>)
   | unused(point: Int)
 
 pub data Counts {
   roads: Int = 0,
   broken_roads: Int = 0,
+  repeated_roads: Int = 0,
   unused_points: Int = 0,
   conflicts: Int = 0,
 }
@@ -25,13 +30,26 @@ pub data Summary {
   points: Size,
   slots: Int,
   point_bytes: Int,
+  road_bytes: Int,
 }
 
-pub type Survey { regions: Regions, points: Points, totals: Totals, counts: Counts }
+pub type Survey {
+  regions: Regions,
+  points: Points,
+  road_lines: sparse.Table<Int>,  // The line on which each road's number first came.
+  totals: Totals,
+  counts: Counts,
+}
 
 pub fn Survey.new(take regions: Regions) -> Survey {
   totals = Totals.new(regions)
-  Survey { regions, points: Points.new(), totals, counts: Counts {} }
+  Survey {
+    regions,
+    points: Points.new(),
+    road_lines: sparse.Table.new<Int>(),
+    totals,
+    counts: Counts {},
+  }
 }
 
 pub fn Survey.add_point<E>(edit self, line_number: Int, point: Point, flag: fn(Finding) fails E) {
@@ -41,7 +59,13 @@ pub fn Survey.add_point<E>(edit self, line_number: Int, point: Point, flag: fn(F
   }
 }
 
-pub fn Survey.add_road<E>(edit self, road: Road, flag: fn(Finding) fails E) {
+pub fn Survey.add_road<E>(edit self, line_number: Int, road: Road, flag: fn(Finding) fails E) {
+  if @road_lines.add(road.number, line_number) is some(first_line_number) {
+    @counts.repeated_roads += 1
+    flag(:repeat(line_number, road.number, first_line_number))
+    return
+  }
+
   @counts.roads += 1
   stops = @points.visit(road.points)
   @totals.add_road(@regions, stops)
@@ -59,6 +83,7 @@ pub fn Survey.finish<E>(take self, flag: fn(Finding) fails E) -> Summary {
     points: @points.count(),
     slots: @points.slot_count(),
     point_bytes: @points.bytes_spent(),
+    road_bytes: @road_lines.bytes_spent(road_entry_bytes),
   }
 
   (take @points).each_unused(number => {
