@@ -73,3 +73,99 @@ test "a bad line or a missing file stops the run, with no totals" with scenarios
       == CommandResult { exit_code: 2, stderr: "roadtotals: \"x\": no such file or folder\n" }
   })
 }
+
+// There are few numbers, so that they often repeat or are missing. The points lie on the equator,
+// where a segment's length and midpoint can be worked out by hand.
+type Number = Int where -2 <= it <= 9
+type Degrees = Int where -20 <= it <= 20
+
+const model_regions = "A: -1 0, -1 10, 1 10, 1 0\nB: -1 5, -1 15, 1 15, 1 5\n"
+
+// Returns the report's lines up to those about memory, with single spaces between their words.
+fn model_report(points: [(Number, Degrees)], roads: [(Number, List<Number>)]) -> List<Text> {
+  var out = List<Text>(), first = Map<Int, Int>(), used = Set<Int>()
+  for i, (number, x) in points {
+    kept = first.get_or_insert(number, x)
+    if kept == x { continue }
+    out.push(
+      "conflict: point {number} stays at 0.0000000 {kept}.0000000, "
+        + "but line {i + 1} has 0.0000000 {x}.0000000"
+    )
+  }
+
+  var segments = List<(Text, Int)>()
+  for i, (road, numbers) in roads {
+    if roads[..i].find_where(earlier => earlier.0 == road) is some(earlier) {
+      out.push("repeat: road {road} is on line {earlier + 1}, so line {i + 1} is skipped")
+      continue
+    }
+
+    var lacks = List<Text>()
+    for at, number in numbers {
+      used.add(number)
+      if not first.has(number) { lacks.push_unique("{number}") }
+      if at > 0 and first.get(numbers[at - 1]) is some(a) and first.get(number) is some(b) {
+        name = if 0 <= a + b < 20 { "A" } else if 10 <= a + b < 30 { "B" } else { "(outside)" }
+        mm = (F64((a - b).abs()) * 111_195_080.233533).round().to_int() else panic("it's small")
+        segments.push((name, mm))
+      }
+    }
+
+    noun = if lacks.size == 1 { "point" } else { "points" }
+    if lacks.size > 0 {
+      out.push("missing: road {road} lacks {noun} {lacks.join(" ")}")
+    }
+  }
+
+  for number in first.keys().sorted() {
+    if not used.has(number) { out.push("unused: point {number}") }
+  }
+
+  kinds = out.map(line => line.cut(':').0)
+  counts = [
+    "",
+    "roads: {Set.of(roads.map(road => road.0)).size}",
+    "roads with missing points: {kinds.count(kind => kind == "missing")}",
+    "repeated roads: {kinds.count(kind => kind == "repeat")}",
+    "points: {first.size}",
+    "unused points: {kinds.count(kind => kind == "unused")}",
+    "conflicting lines: {kinds.count(kind => kind == "conflict")}",
+  ]
+  out.push("region segments metres")
+  for name in ["A", "B", "(outside)", "(total)"] {
+    own = segments.filter(segment => segment.0 == name or name == "(total)")
+    mm = own.sum(segment => segment.1)
+    out.push("{name} {own.size} {mm / 1000}.{(mm % 1000).zero_pad(3)}")
+  }
+
+  out + counts
+}
+
+test "the report matches a plain model" (
+  points: List<(Number, Degrees)>,
+  starts: List<(Number, Number, List<Number>)>,
+) with scenarios {
+  roads = starts.map(((road, first, rest)) => (road, [first] + rest))
+  point_lines = points.map(((number, x)) => "{number} 0 {x}")
+  road_lines = roads.map(((road, numbers)) => "{road} {numbers.map(n => "{n}").join(" ")}")
+  with_tool(() => {
+    result = run_on(point_lines.join("\n"), road_lines.join("\n"), model_regions)
+    expect result.exit_code == 0 and result.stderr == ""
+    before_memory = result.stdout.cut_text("bytes for road numbers").0
+    expect before_memory.lines().map(line => line.words().list().join(" "))
+      == model_report(points, roads)
+  })
+}
+
+test "damaged input is either reported on or refused" (position: u16, new_byte: u8?)
+    with scenarios {
+  var files = [copy sample_points.bytes, copy sample_roads.bytes, copy sample_regions.bytes]
+  edit file = files[Int(position) % 3]
+  index = Int(position) / 3 % file.size
+  if new_byte is some(byte) { file[index] = byte } else { file.truncate(index) }
+  with_tool(() => {
+    result = run_on(files[0], files[1], files[2])
+    expect result.exit_code == if result.stdout.contains("(total)") { 0 } else { 1 }
+    expect result.stderr.is_empty() == (result.exit_code == 0)
+  })
+}
