@@ -7,6 +7,7 @@ import system
 import ./lines
 import ./regions { Outline, Regions }
 import ./report
+import ./sparse
 import ./survey { Finding, Summary, Survey }
 
 // Adds up the length of mapped roads by region, and reports faults in the map.
@@ -42,10 +43,16 @@ fn read_regions(file: cli.File) -> Regions {
 
 fn run(options: Options, flag: fn(Finding) fails io.Error) -> Summary {
   var survey = Survey.new(read_regions(options.regions))
+  var batch = List<(Int, lines.Point)>()
   each_line(options.points, (line_number, line) => {
-    survey.add_point(line_number, lines.parse_point(line), flag)
+    batch.push((line_number, lines.parse_point(line)))
+    if batch.size == sparse.prefetch_batch {
+      survey.add_points(batch, flag)
+      batch.clear()
+    }
   })
 
+  survey.add_points(batch, flag)
   each_line(options.roads, (line_number, line) => {
     survey.add_road(line_number, lines.parse_road(line), flag)
   })

@@ -169,3 +169,15 @@ test "damaged input is either reported on or refused" (position: u16, new_byte: 
     expect result.stderr.is_empty() == (result.exit_code == 0)
   })
 }
+
+test "a conflict is found wherever it falls in a batch" with scenarios {
+  count = each(30, 31, 32, 33, 63, 64)
+  points = List.filled_by(count, i => "{i} 0 0\n").join("") + "{count - 1} 0 1\n"
+  road = "7 " + List.filled_by(count + 1, i => "{i}").join(" ")
+  with_tool(() => {
+    output = run_on(points, road).stdout.lines().map(line => line.words().list().join(" "))
+    expect output[0].ends_with("but line {count + 1} has 0.0000000 1.0000000")
+    expect output[1] == "missing: road 7 lacks point {count}"
+    expect output[3] == "(outside) {count - 1} 0.000"
+  })
+}

@@ -17,13 +17,25 @@ pub fn Points.add(edit self, number: Int, position: Position) -> Position? {
   if kept == position { none } else { kept }
 }
 
+// Makes it faster to add these numbers next.
+pub fn Points.prefetch(self, numbers: [Int]) { @by_number.prefetch_for_add(numbers) }
+
 // Marks a road's points as used, and returns the position of each, or none for one that's missing.
 pub fn Points.visit(edit self, numbers: [Int]) -> List<Position?> {
-  numbers.map(number => {
-    edit stored = @by_number.get(number) else return none
-    stored.mark_used()
-    some(stored.position())
-  })
+  var stops = List<Position?>()
+  stops.reserve(numbers.size)
+  for batch in numbers.chunks(sparse.prefetch_batch) {
+    @by_number.prefetch_for_get(batch)
+    for number in batch { stops.push(@visit_one(number)) }
+  }
+
+  stops
+}
+
+fn Points.visit_one(edit self, number: Int) -> Position? {
+  edit stored = @by_number.get(number) else return none
+  stored.mark_used()
+  stored.position()
 }
 
 // Calls `report` with the number of each point that was never visited, in rising order.

@@ -11,6 +11,10 @@ const group_bytes = 16
 // The table doubles when three quarters of its slots are filled.
 const max_entries_per_group = 48
 
+// Enough keys to keep the memory busy, and few enough that their arrays stay in the nearest cache.
+pub const prefetch_batch = 32
+const entries_per_cache_line = 4
+
 pub data Entry<V> { key: Int, value: V }
 
 // The packed array is block number `block` of the pool whose width is the number of filled slots.
@@ -47,6 +51,33 @@ pub fn Table.add<V: Plain>(edit self, key: Int, value: V) -> V? {
 
   if @size > @groups.size * max_entries_per_group { @grow() }
   none
+}
+
+// A large table isn't in the cache, and each key needs two reads, of its group and then its array.
+// This starts them for a batch of keys, so that the waits overlap. `add` copies the whole array.
+pub fn Table.prefetch_for_add(self, keys: [Int]) {
+  @prefetch_arrays(keys, (entries, _) => {
+    for at in 0..entries.size by entries_per_cache_line { entries.prefetch(at) }
+  })
+}
+
+// `get` only reads the part of the array near the key's home.
+pub fn Table.prefetch_for_get(self, keys: [Int]) {
+  @prefetch_arrays(keys, (entries, home) => {
+    entries.prefetch(home)
+    entries.prefetch(home + entries_per_cache_line - 1)
+  })
+}
+
+inline fn Table.prefetch_arrays(self, keys: [Int], fetch: fn([Entry<V>], Int)) {
+  for key in keys { @groups.prefetch(@home_slot(key) / group_slots) }
+  for key in keys {
+    slot = @home_slot(key)
+    group = @groups[slot / group_slots]
+    if group.filled != 0 {
+      fetch(@entries(group), filled_below(group.filled, slot % group_slots))
+    }
+  }
 }
 
 // Calls `visit` with each key whose value passes the test, in rising order. A list of the keys

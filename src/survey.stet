@@ -52,10 +52,14 @@ pub fn Survey.new(take regions: Regions) -> Survey {
   }
 }
 
-pub fn Survey.add_point<E>(edit self, line_number: Int, point: Point, flag: fn(Finding) fails E) {
-  if @points.add(point.number, point.position) is some(kept) {
-    @counts.conflicts += 1
-    flag(:conflict(line_number, point, kept))
+// Each point comes with its line's number. A batch of `sparse.prefetch_batch` is fastest.
+pub fn Survey.add_points<E>(edit self, batch: [(Int, Point)], flag: fn(Finding) fails E) {
+  @points.prefetch(batch.map(((_, point)) => point.number))
+  for (line_number, point) in batch {
+    if @points.add(point.number, point.position) is some(kept) {
+      @counts.conflicts += 1
+      flag(:conflict(line_number, point, kept))
+    }
   }
 }
 
