@@ -1,11 +1,12 @@
 // The numbered points, at 16 bytes each in a sparse table.
-import ./earth { Position }
+import ./earth { Latitude, Longitude, Position }
 import ./sparse
 
 const entry_bytes = 16
 
 // A latitude only needs 31 bits, which leaves the lowest one to mark a point that a road has used.
 type Stored { latitude_and_mark: i32, longitude: i32 }
+  where Latitude.of(latitude_and_mark >> 1) is not none and Longitude.of(longitude) is not none
 
 pub type Points { by_number: sparse.Table<Stored> }
 

@@ -15,7 +15,31 @@ pub fn Totals.new(regions: Regions) -> Totals {
 
 // `stops` has the position of each of the road's points in order, or none where it's missing.
 pub fn Totals.add_road(edit self, regions: Regions, stops: [Position?]) {
+  // A region gains just the segments whose ends are both present and whose midpoint it holds.
+  claim @by_region.size == old @by_region.size
+  claim every region in 0..@by_region.size {
+    @by_region[region].segments
+        == (old @by_region)[region].segments + segments_in(regions, region, stops)
+      and @by_region[region].mm == (old @by_region)[region].mm + mm_in(regions, region, stops)
+  }
+
+  // No segment is dropped or counted twice, and none bridges a gap, wherever the regions are.
+  claim @by_region.sum(total => total.segments)
+    == (old @by_region).sum(total => total.segments) + whole_segments(stops)
+
+  if stops.is_empty() { return }
   for i in 1..stops.size {
+    invariant @by_region.size == old @by_region.size
+    invariant every region in 0..@by_region.size {
+      @by_region[region].segments
+          == (old @by_region)[region].segments + segments_in(regions, region, stops[..i])
+        and @by_region[region].mm
+          == (old @by_region)[region].mm + mm_in(regions, region, stops[..i])
+    }
+
+    invariant @by_region.sum(total => total.segments)
+      == (old @by_region).sum(total => total.segments) + whole_segments(stops[..i])
+
     if (stops[i - 1], stops[i]) is (some(from), some(to)) {
       edit total = @by_region[regions.locate(earth.midpoint(from, to))]
       total.segments += 1
@@ -26,4 +50,34 @@ pub fn Totals.add_road(edit self, regions: Regions, stops: [Position?]) {
 
 pub fn Totals.overall(self) -> Total {
   Total { segments: @by_region.sum(total => total.segments), mm: @by_region.sum(total => total.mm) }
+}
+
+spec fn whole_segments(stops: [Position?]) -> Int {
+  if stops.size < 2 { return 0 }
+  whole_segments(stops[..stops.size - 1])
+    + Int(stops[stops.size - 2] is not none and stops[stops.size - 1] is not none)
+}
+
+spec fn segments_in(regions: Regions, region: Int, stops: [Position?]) -> Int {
+  if stops.size < 2 { return 0 }
+  segments_in(regions, region, stops[..stops.size - 1])
+    + Int(last_segment_in(regions, region, stops) is not none)
+}
+
+spec fn mm_in(regions: Regions, region: Int, stops: [Position?]) -> Int {
+  if stops.size < 2 { return 0 }
+  mm_in(regions, region, stops[..stops.size - 1]) + (last_segment_in(regions, region, stops) else 0)
+}
+
+// The length of the road's last segment, if it has both ends and its midpoint is in this region.
+spec fn last_segment_in(regions: Regions, region: Int, stops: [Position?]) -> Int? {
+  from = try (try stops.get(stops.size - 2))
+  to = try (try stops.get(stops.size - 1))
+  (home, mm) = try place_and_length(regions, from, to)
+  if home == region { mm } else { none }
+}
+
+// Only the claims call this. It's optional so that a proof can read a call that panics as none.
+fn place_and_length(regions: Regions, from: Position, to: Position) -> (Int, Int)? {
+  (regions.locate(earth.midpoint(from, to)), earth.distance_mm(from, to))
 }
