@@ -29,7 +29,6 @@ pub fn Totals.add_road(edit self, regions: Regions, stops: [Position?]) {
 
   if stops.is_empty() { return }
   for i in 1..stops.size {
-    invariant @by_region.size == old @by_region.size
     invariant every region in 0..@by_region.size {
       @by_region[region].segments
           == (old @by_region)[region].segments + segments_in(regions, region, stops[..i])
