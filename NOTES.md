@@ -4,7 +4,7 @@
 - **Does the rest of a road with a missing point count?** Here it does. Only the segments that touch the missing point are left out.
 - **What is a region?** Here it's one or more outlines from a file. Where outlines overlap, the first in the file wins, and a midpoint in none of them counts toward `(outside)`.
 - **What if a road's number comes twice,** as it does when overlapping extracts are joined? Here the later line is flagged and skipped, so that the road isn't counted twice. A point that only the skipped line names is unused.
-- **How exact must lengths be?** Here the Earth is a sphere, which can differ from a survey by about 0.5%.
+- **How exact must lengths be?** Here the Earth is a sphere, which can differ from a survey by up to about 0.6%.
 
 ## Rules that must always hold
 1. No point is lost or mixed up with another, however large the table grows.
