@@ -34,9 +34,7 @@ pub fn Points.visit(edit self, numbers: [Int]) -> List<Position?> {
 }
 
 fn Points.visit_one(edit self, number: Int) -> Position? {
-  edit stored = @by_number.get(number) else return none
-  stored.mark_used()
-  stored.position()
+  @by_number.update(number, stored => stored.marked_used())?.position()
 }
 
 // Calls `report` with the number of each point that was never visited, in rising order.
@@ -56,10 +54,10 @@ fn Stored.of(position: Position) -> Stored {
   Stored { latitude_and_mark: i32(2 * position.latitude), longitude: i32(position.longitude) }
 }
 
-fn Stored.mark_used(edit self) {
-  claim @is_used() and @position() == (old self).position()
+fn Stored.marked_used(self) -> Stored {
+  claim result.is_used() and result.position() == @position()
 
-  @latitude_and_mark |= 1
+  Stored { ..self, latitude_and_mark: @latitude_and_mark | 1 }
 }
 
 fn Stored.is_used(self) -> Bool { @latitude_and_mark & 1 == 1 }

@@ -10,25 +10,70 @@ pub const page_items = 1024
 pub type Width = Int where 1 <= it <= 64
 
 // The blocks are numbered from 0, and fill the pages in order. A block never spans two pages.
-pub type Pool<T> {
-  width: Width,
+// `blocks` is the plain list of lists that the pool stands for.
+pub type Pool<T: Plain + Equal> {
+  pub readonly width: Width,
   blocks_per_page: Int,
   pub readonly block_count: Size,
   pages: List<List<T>>,
+  pub readonly blocks: ProofOnly<List<List<T>>>,
 } where 1 <= blocks_per_page <= page_items
+  claim @blocks_per_page == page_items / @width and @blocks.size == @block_count
+  claim every block in @blocks { block.size == @width }
+  // Every page is full but the last.
+  claim (@pages.size - 1) * @blocks_per_page <= @block_count <= @pages.size * @blocks_per_page
+  claim every i, page in @pages {
+    page.size
+      == (if i < @block_count / @blocks_per_page {
+        @blocks_per_page
+      } else {
+        @block_count % @blocks_per_page
+      }) * @width
+  }
+  // The pages hold the blocks.
+  claim every i, block in @blocks {
+    is_at(@pages, i / @blocks_per_page, i % @blocks_per_page * @width, block)
+  }
 
-pub fn Pool.new<T>(width: Width) -> Pool<T> {
-  Pool { width, blocks_per_page: page_items / width, block_count: 0, pages: [] }
+spec fn is_at<T: Plain + Equal>(pages: [List<T>], page: Int, start: Int, block: [T]) -> Bool {
+  0 <= page < pages.size
+    and 0 <= start <= pages[page].size - block.size
+    and pages[page][start..start + block.size] == block
 }
 
-pub inline fn Pool.block(self, block: Size) -> edit [T] {
+pub fn Pool.new<T: Plain + Equal>(width: Width) -> Pool<T> {
+  claim result.width == width and result.blocks == []
+
+  Pool {
+    width,
+    blocks_per_page: page_items / width,
+    block_count: 0,
+    pages: [],
+    blocks: proof_only([]),
+  }
+}
+
+pub inline fn Pool.block(self, block: Size) -> [T] {
+  require block < @block_count
+  claim result == @blocks[block]
+
   start = block % @blocks_per_page * @width
   @pages[block / @blocks_per_page][start..start + @width]
 }
 
+pub inline fn Pool.set(edit self, block: Size, at: Size, item: T) {
+  require block < @block_count, at < @width
+  claim @blocks == (old @blocks).with_item_at(block, (old @blocks)[block].with_item_at(at, item))
+
+  @pages[block / @blocks_per_page][block % @blocks_per_page * @width + at] = item
+  @blocks = proof_only(@blocks.with_item_at(block, @blocks[block].with_item_at(at, item)))
+}
+
 // Adds a block that holds `others` with `item` inserted at `at`, and returns its number.
-pub fn Pool.push<T: Plain>(edit self, others: [T], at: Size, item: T) -> Size {
+pub fn Pool.push(edit self, others: [T], at: Size, item: T) -> Size {
   require others.size + 1 == @width, at <= others.size
+  claim @blocks == old @blocks + [others[..at] + [item] + others[at..]]
+  claim result == old @block_count
 
   page_number = @block_count / @blocks_per_page
   if page_number == @pages.size {
@@ -42,13 +87,17 @@ pub fn Pool.push<T: Plain>(edit self, others: [T], at: Size, item: T) -> Size {
   page.push(item)
   page.extend(others[at..])
   @block_count += 1
+  @blocks = proof_only(@blocks + [others[..at] + [item] + others[at..]])
   @block_count - 1
 }
 
 // Removes a block. Unless it was the last one, the last one moves into its place and takes its
 // number.
-pub fn Pool.swap_remove<T: Plain>(edit self, block: Size) {
+pub fn Pool.swap_remove(edit self, block: Size) {
   require block < @block_count
+  claim @blocks
+    == (old @blocks).with_item_at(block, (old @blocks)[old @block_count - 1])[..old @block_count
+      - 1]
 
   last = @block_count - 1
   (from_page, from) = (last / @blocks_per_page, last % @blocks_per_page * @width)
@@ -63,6 +112,7 @@ pub fn Pool.swap_remove<T: Plain>(edit self, block: Size) {
 
   @pages[from_page].truncate(from)
   @block_count = last
+  @blocks = proof_only(@blocks.with_item_at(block, @blocks[last])[..last])
 
   // The page that the block left is kept even if it's empty, since the next push will need it.
   @pages.truncate(from_page + 1)

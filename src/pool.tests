@@ -1,4 +1,4 @@
-type Step = push(at: u8, copies: u8) | remove(block: u16, times: u8)
+type Step = push(at: u8, copies: u8) | remove(block: u16, times: u8) | set(block: u16, at: u8)
 
 test "a pool holds the same blocks as a list of lists" (width: Width, steps: List<Step>) {
   var pool = Pool.new<Int>(width), model = List<List<Int>>(), next = 0
@@ -14,6 +14,11 @@ test "a pool holds the same blocks as a list of lists" (width: Width, steps: Lis
       :remove(block, times) => for _ in 0..min(Int(times), model.size) {
         pool.swap_remove(Int(block) % model.size)
         model.swap_remove(Int(block) % model.size)
+      }
+      :set(block, at) => if model.size > 0 {
+        pool.set(Int(block) % model.size, Int(at) % width, next)
+        model[Int(block) % model.size][Int(at) % width] = next
+        next += 1
       }
     }
 

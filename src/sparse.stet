@@ -22,13 +22,17 @@ pub data Entry<V> { key: Int, value: V }
 type Group { filled: u64 = 0, block: Size = 0 }
 
 // pools[n - 1] has the arrays that hold n entries.
-pub type Table<V> { groups: List<Group>, pools: List<Pool<Entry<V>>>, pub readonly size: Size }
+pub type Table<V: Plain + Equal> {
+  groups: List<Group>,
+  pools: List<Pool<Entry<V>>>,
+  pub readonly size: Size,
+}
 
 type Probe = found(group: Size, at: Size) | vacant(slot: Size)
 
-pub fn Table.new<V: Plain>() -> Table<V> { Table.with_groups<V>(1) }
+pub fn Table.new<V: Plain + Equal>() -> Table<V> { Table.with_groups<V>(1) }
 
-fn Table.with_groups<V: Plain>(count: Size) -> Table<V> {
+fn Table.with_groups<V: Plain + Equal>(count: Size) -> Table<V> {
   Table {
     groups: List.filled(count, Group {}),
     pools: List.filled_by(group_slots, i => Pool.new<Entry<V>>(i + 1)),
@@ -36,14 +40,17 @@ fn Table.with_groups<V: Plain>(count: Size) -> Table<V> {
   }
 }
 
-pub fn Table.get<V: Plain>(edit self, key: Int) -> edit V? {
+// Replaces a key's value with `change(value)`, and returns that, or none if the key is missing.
+pub fn Table.update(edit self, key: Int, change: fn(V) -> V) -> V? {
   :found(index, at) = @probe(key) else return none
   group = @groups[index]
-  @pools[group.size() - 1].block(group.block)[at].value
+  value = change(@entries(group)[at].value)
+  @pools[group.size() - 1].set(group.block, at, Entry { key, value })
+  value
 }
 
 // Adds the entry if its key is new. Otherwise it changes nothing, and returns the key's value.
-pub fn Table.add<V: Plain>(edit self, key: Int, value: V) -> V? {
+pub fn Table.add(edit self, key: Int, value: V) -> V? {
   match @probe(key) {
     :found(index, at) => return @entries(@groups[index])[at].value
     :vacant(slot) => @fill(slot, Entry { key, value })
@@ -83,7 +90,11 @@ inline fn Table.prefetch_arrays(self, keys: [Int], fetch: fn([Entry<V>], Int)) {
 // Calls `visit` with each key whose value passes the test, in rising order. A list of the keys
 // could take half as much memory again as the table, so this sorts each page where it is, and
 // merges them.
-pub fn Table.drain_sorted<V: Plain, E>(take self, test: fn(V) -> Bool, visit: fn(Int) fails E) {
+pub fn Table.drain_sorted<V: Plain + Equal, E>(
+  take self,
+  test: fn(V) -> Bool,
+  visit: fn(Int) fails E,
+) {
   var pages = List<List<Entry<V>>>()
   for each in take @pools { pages.append(each.into_pages()) }
 
@@ -134,7 +145,7 @@ inline fn Table.probe(self, key: Int) -> Probe {
 }
 
 // Fills a vacant slot, which moves its group's array to the next wider pool.
-fn Table.fill<V: Plain>(edit self, slot: Size, entry: Entry<V>) {
+fn Table.fill(edit self, slot: Size, entry: Entry<V>) {
   index = slot / group_slots
   group = @groups[index]
   width = group.size()
@@ -153,7 +164,7 @@ fn Table.fill<V: Plain>(edit self, slot: Size, entry: Entry<V>) {
 }
 
 // Gives back a block that no group has any longer.
-fn Table.release<V: Plain>(edit self, width: pool.Width, block: Size) {
+fn Table.release(edit self, width: pool.Width, block: Size) {
   @pools[width - 1].swap_remove(block)
   moved = @pools[width - 1].block_count
   if moved == block { return }
@@ -169,7 +180,7 @@ fn Table.release<V: Plain>(edit self, width: pool.Width, block: Size) {
 }
 
 // The old arrays are given back as they're copied, so the entries are never held twice.
-fn Table.grow<V: Plain>(edit self) {
+fn Table.grow(edit self) {
   larger = Table.with_groups<V>(2 * @groups.size)
   var smaller = replace(edit self, larger)
   for index in 0..smaller.groups.size {

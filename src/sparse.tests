@@ -3,6 +3,8 @@ import ./helpers { item_bytes }
 // A run of keys is long enough to make the table grow, and short runs often repeat a key.
 type Step = add(key: Int, value: Int) | add_run(first: u8, count: u8, stride: u8) | bump(key: u8)
 
+fn Table.get(edit self, key: Int) -> V? { @update(key, value => value) }
+
 fn expect_same(edit table: Table<Int>, model: Map<Int, Int>) {
   expect table.size == model.size
   for key, value in model { expect table.get(key) == value }
@@ -35,7 +37,7 @@ test "the table agrees with a Map that keeps each key's first value" (steps: Lis
       }
       :bump(key) => {
         expect table.get(key) == model.get(key)
-        if edit table.get(key) is some(value) { value = value +% 1 }
+        _ = table.update(key, value => value +% 1)
         if edit model.get(key) is some(value) { value = value +% 1 }
       }
     }
