@@ -1,4 +1,5 @@
 import ./helpers { item_bytes }
+import ./slots
 
 test "a number keeps its first position" (number: Int, first: Position, second: Position) {
   var points = Points.new()
@@ -13,7 +14,7 @@ test "a number keeps its first position" (number: Int, first: Position, second: 
 
 test "an entry is as large as the report assumes" {
   stored = Stored.of(Position { latitude: 0, longitude: 0 })
-  expect item_bytes(sparse.Entry { key: 0, value: stored }) == entry_bytes
+  expect item_bytes(slots.Entry { key: 0, value: stored }) == entry_bytes
 }
 
 test "visiting a point marks it as used, and doesn't move it" (

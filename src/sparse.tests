@@ -1,5 +1,3 @@
-import ./helpers { item_bytes }
-
 // A run of keys is long enough to make the table grow, and short runs often repeat a key.
 type Step = add(key: Int, value: Int) | add_run(first: u8, count: u8, stride: u8) | bump(key: u8)
 
@@ -9,11 +7,9 @@ fn expect_same(edit table: Table<Int>, model: Map<Int, Int>) {
   expect table.size == model.size
   for key, value in model { expect table.get(key) == value }
 
-  // The pools hold the groups' arrays, and nothing else.
-  for i, each in table.pools {
-    blocks = table.groups.filter(group => group.size() == i + 1).map(group => group.block)
-    expect blocks.sorted() == List.filled_by(each.block_count, block => block)
-  }
+  // The pages hold each entry once, and nothing else.
+  stored = table.slots.into_pages().flatten().map(entry => (entry.key, entry.value))
+  expect stored.sorted() == model.map((key, value) => (key, value)).sorted()
 }
 
 fn expect_drains(take table: Table<Int>, model: Map<Int, Int>) {
@@ -50,10 +46,10 @@ test "the table agrees with a Map that keeps each key's first value" (steps: Lis
 test "keys that all want the last slots fill whole groups, and wrap around to the first" {
   var table = Table.new<Int>(), model = Map<Int, Int>()
   for key in 0..60_000 {
-    if hash(key) >> 57 == 127 { add_to_both(edit table, edit model, key, -key) }
+    if home_slot(key, 128) == 127 { add_to_both(edit table, edit model, key, -key) }
   }
 
-  expect table.groups[0].size() == 64 and table.groups[1].size() == 64
+  expect table.slots.group_entries(0).size == 64 and table.slots.group_entries(1).size == 64
   expect_same(edit table, model)
   for key in 0..10_000 { expect table.get(key) == model.get(key) }
 }
@@ -73,20 +69,4 @@ test "a table of many pages loses nothing, and spends little beyond its entries"
   expect table.slot_count() == 1 << 18
   expect 16 * table.size + table.slot_count() / 4 <= table.bytes_spent(16) <= 26 * table.size
   expect_drains(table, model)
-}
-
-test "an empty slot costs two bits" {
-  expect item_bytes(Group {}) == group_bytes
-  table = Table.with_groups<Int>(1024)
-  expect table.bytes_spent(16) * 8 == 2 * table.slot_count()
-}
-
-test "the bit tricks agree with counting one slot at a time" (noise: u64, holes: u64) {
-  for filled in [noise, ~holes, noise | hash(Int.wrap(holes))] {
-    slots = List.filled_by(64, slot => (filled >> slot) & 1 == 1)
-    for slot in 0..64 {
-      expect filled_below(filled, slot) == slots[..slot].count(is_filled => is_filled)
-      expect filled_run(filled, slot) == (slots[slot..].find(false) else (64 - slot))
-    }
-  }
 }
