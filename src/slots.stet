@@ -5,6 +5,8 @@
 // bits below it, and an empty slot costs only its share of a 16-byte Group, which is two bits.
 import ./pool { Pool }
 
+part proofs/slots
+
 pub const group_slots = 64
 const group_bytes = 16
 
@@ -14,13 +16,34 @@ pub data Entry<V> { key: Int, value: V }
 // An empty group has no array.
 type Group { filled: u64 = 0, block: Size = 0 }
 
-// pools[n - 1] has the arrays that hold n entries.
-pub type Slots<V: Plain + Equal> { groups: List<Group>, pools: List<Pool<Entry<V>>> }
+// pools[n - 1] has the arrays that hold n entries. `cells` is the plain list that the slots stand
+// for, with an item for each.
+pub type Slots<V: Plain + Equal> {
+  groups: List<Group>,
+  pools: List<Pool<Entry<V>>>,
+  pub readonly cells: ProofOnly<List<Entry<V>?>>,
+}
+  claim @cells.size == @groups.size * group_slots and @pools.size == group_slots
+  claim every i, each in @pools { each.width == i + 1 }
+  claim every i, group in @groups { is_bitmap_of(group.filled, cells_of(@cells, i)) }
+  claim every i, group in @groups { has_array(@pools, group, packed(cells_of(@cells, i))) }
+  claim share_no_block(@groups)
 
 pub fn Slots.new<V: Plain + Equal>(group_count: Size) -> Slots<V> {
+  claim result.cells.size == group_count * group_slots
+  claim every cell in result.cells { cell is none }
+
+  spec cells = no_entries<V>(group_count * group_slots)
+  prove every i in 0..group_count {
+    is_bitmap_of(0, cells_of(cells, i)) and packed(cells_of(cells, i)) == []
+  } by {
+    empty_group(cells_of(cells, i))
+  }
+
   Slots {
     groups: List.filled(group_count, Group {}),
     pools: List.filled_by(group_slots, i => Pool.new<Entry<V>>(i + 1)),
+    cells: proof_only(cells),
   }
 }
 
@@ -31,20 +54,35 @@ pub inline fn Slots.count(self) -> Int { @groups.size * group_slots }
 // The slot where the search for a key starts. The hash's top bits choose it, so that a table that
 // grows goes through both its old slots and its new ones in order.
 pub inline fn home_slot(key: Int, slot_count: Int) -> Size {
+  claim result == home(key, slot_count) and (result < slot_count or slot_count == 0)
+
   Size(hash(key).mul_high(u64(slot_count)))
+}
+
+pub spec fn home(key: Int, slot_count: Int) -> Int {
+  opaque
+  Int(hash(key)) * slot_count / (1 << 64)
 }
 
 // Returns the entries of the slots that are filled in a row, from this one to at most the end of
 // its group. Slots that are filled side by side have their entries side by side too.
 pub inline fn Slots.run_from(self, slot: Size) -> [Entry<V>] {
+  claim result.is_empty() == (@cells[slot] is none)
+  claim slot + result.size <= @cells.size
+  claim every i in slot..slot + result.size { @cells[i] == result[i - slot] }
+
   filled = @groups[slot / group_slots].filled
   run = filled_run(filled, slot % group_slots)
+  spec cells = cells_of(@cells, slot / group_slots)
+  proof run_in_array(filled, cells, slot % group_slots, run)
   if run == 0 { return [] }
   start = filled_below(filled, slot % group_slots)
   @group_entries(slot / group_slots)[start..start + run]
 }
 
 pub inline fn Slots.group_entries(self, index: Size) -> [Entry<V>] {
+  claim result == packed(cells_of(@cells, index))
+
   group = @groups[index]
   if group.filled == 0 { return [] }
   @pools[group.size() - 1].block(group.block)
@@ -52,17 +90,33 @@ pub inline fn Slots.group_entries(self, index: Size) -> [Entry<V>] {
 
 // Replaces the entry in a filled slot.
 pub inline fn Slots.set(edit self, slot: Size, entry: Entry<V>) {
+  proved require slot < @cells.size and @cells[slot] is not none
+  claim @cells == (old @cells).with_item_at(slot, some(entry))
+
   group = @groups[slot / group_slots]
   at = filled_below(group.filled, slot % group_slots)
   @pools[group.size() - 1].set(group.block, at, entry)
+  proof write_to_array(
+    group.filled,
+    cells_of(@cells, slot / group_slots),
+    slot % group_slots,
+    entry,
+  )
+  proof write_to_group(@cells, slot, entry)
+  @cells = proof_only(@cells.with_item_at(slot, some(entry)))
 }
 
 // Fills an empty slot, which moves its group's array to the next wider pool.
 pub fn Slots.fill(edit self, slot: Size, entry: Entry<V>) {
+  proved require slot < @cells.size and @cells[slot] is none
+  claim @cells == (old @cells).with_item_at(slot, some(entry))
+
   index = slot / group_slots
   group = @groups[index]
   width = group.size()
   at = filled_below(group.filled, slot % group_slots)
+  proof write_to_array(group.filled, cells_of(@cells, index), slot % group_slots, entry)
+  proof write_to_group(@cells, slot, entry)
   block = if width == 0 {
     @pools[0].push([], at, entry)
   } else {
@@ -71,13 +125,24 @@ pub fn Slots.fill(edit self, slot: Size, entry: Entry<V>) {
     })
   }
 
-  @groups[index] = Group { filled: group.filled | (u64(1) << (slot % group_slots)), block }
+  @groups[index] = Group { filled: with_slot(group.filled, slot % group_slots), block }
+  @cells = proof_only(@cells.with_item_at(slot, some(entry)))
   if width > 0 { release(edit @groups, edit @pools[width - 1], group.block) }
 }
 
 // Empties a group's slots, and gives back its array.
 pub fn Slots.clear_group(edit self, index: Size) {
+  claim @cells.size == old @cells.size
+  claim every i in 0..@cells.size / group_slots {
+    i == index or cells_of(@cells, i) == cells_of(old @cells, i)
+  }
+
   group = replace(edit @groups[index], Group {})
+  @cells = proof_only(
+    @cells[..index * group_slots] + no_entries<V>(group_slots) + @cells[(index + 1) * group_slots..]
+  )
+  prove every i in 0..@groups.size { i == index or cells_of(@cells, i) == cells_of(old @cells, i) }
+  proof empty_group(cells_of(@cells, index))
   if group.filled != 0 {
     release(edit @groups, edit @pools[group.size() - 1], group.block)
   }
@@ -106,8 +171,80 @@ pub fn Slots.bytes_spent(self, entry_bytes: Size) -> Int {
   @groups.size * group_bytes + @pools.sum(each => each.page_count()) * pool.page_items * entry_bytes
 }
 
+pub spec fn cells_of<V: Plain + Equal>(cells: [Entry<V>?], group: Int) -> [Entry<V>?] {
+  require 0 <= group < cells.size / group_slots
+
+  cells[group * group_slots..(group + 1) * group_slots]
+}
+
+spec fn no_entries<V: Plain + Equal>(count: Int) -> [Entry<V>?] {
+  range_list(0, count).map(_ => none)
+}
+
+spec fn has_array<V: Plain + Equal>(
+  pools: [Pool<Entry<V>>],
+  group: Group,
+  array: [Entry<V>],
+) -> Bool {
+  array.size == group.size()
+    and (array.size == 0
+      or (array.size <= pools.size
+        and group.block < pools[array.size - 1].block_count
+        and pools[array.size - 1].blocks[group.block] == array))
+}
+
+spec fn Group.owns(self, width: Int, block: Int) -> Bool {
+  width > 0 and @size() == width and @block == block
+}
+
+spec fn share_no_block(groups: [Group]) -> Bool {
+  every i, group in groups {
+    every j, other in groups { i == j or not other.owns(group.size(), group.block) }
+  }
+}
+
+// The entries of the filled slots, in order.
+pub spec fn packed<V: Plain + Equal>(cells: [Entry<V>?]) -> [Entry<V>] {
+  opaque
+  cells.filter_map(cell => cell)
+}
+
+spec fn is_bitmap_of<V: Plain + Equal>(filled: u64, cells: [Entry<V>?]) -> Bool {
+  opaque
+  cells.size == group_slots
+    and every slot, cell in cells { has_bit(filled, slot) == (cell is not none) }
+}
+
+spec fn bits_below(filled: u64, slot: Int) -> Int {
+  if 0 <= slot < group_slots {
+    (filled & u64((1 << slot) - 1)).count_ones()
+  } else {
+    filled.count_ones()
+  }
+}
+
 // Gives back a block that no group has any longer.
 fn release<V: Plain + Equal>(edit groups: List<Group>, edit arrays: Pool<Entry<V>>, block: Size) {
+  proved require share_no_block(groups)
+  proved require every group in groups { not group.owns(arrays.width, block) }
+  proved require every group in groups {
+    group.size() != arrays.width or group.block < arrays.block_count
+  }
+
+  // Every group still has the array that it had.
+  claim groups.size == old groups.size and share_no_block(groups)
+  claim arrays.width == old arrays.width
+  claim every i, group in groups {
+    spec was = (old groups)[i]
+    if was.size() == arrays.width {
+      group.filled == was.filled
+        and group.block < arrays.block_count
+        and arrays.blocks[group.block] == (old arrays.blocks)[was.block]
+    } else {
+      group == was
+    }
+  }
+
   arrays.swap_remove(block)
   moved = arrays.block_count
   if moved == block { return }
@@ -124,9 +261,19 @@ fn release<V: Plain + Equal>(edit groups: List<Group>, edit arrays: Pool<Entry<V
 
 inline fn Group.size(self) -> Int { @filled.count_ones() }
 
+inline fn with_slot(filled: u64, slot: Int) -> u64 {
+  require 0 <= slot < group_slots
+  claim every bit in 0..group_slots {
+    has_bit(result, bit) == (has_bit(filled, bit) or bit == slot)
+  }
+
+  filled | (u64(1) << slot)
+}
+
 // Returns how many slots below this one are filled, which is its position in the packed array.
 inline fn filled_below(filled: u64, slot: Int) -> Int {
   require 0 <= slot < group_slots
+  claim result == bits_below(filled, slot)
 
   (filled & ((u64(1) << slot) - 1)).count_ones()
 }
@@ -134,6 +281,10 @@ inline fn filled_below(filled: u64, slot: Int) -> Int {
 // Returns how many slots in a row are filled, from this one to at most the end of the group.
 inline fn filled_run(filled: u64, slot: Int) -> Int {
   require 0 <= slot < group_slots
+  claim 0 <= result <= group_slots - slot and not has_bit(filled, slot + result)
+  claim every bit in 0..64 {
+    if slot <= bit < slot + result { has_bit(filled, bit) }
+  }
 
   (~(filled >> slot)).trailing_zeros()
 }

@@ -1,0 +1,118 @@
+// Lemmas about bitmaps and packed arrays.
+part of slots
+
+proof fn one_more_bit(filled: u64, slot: Int) {
+  require 0 <= slot < group_slots
+  claim bits_below(filled, slot + 1) == bits_below(filled, slot) + Int(has_bit(filled, slot)) by {
+    cases slot
+  }
+}
+
+// Counting the bits below a slot counts the entries before it.
+proof fn bits_count_entries<V: Plain + Equal>(filled: u64, cells: [Entry<V>?], slot: Int) {
+  require is_bitmap_of(filled, cells), 0 <= slot <= group_slots
+  claim bits_below(filled, slot) == packed(cells[..slot]).size
+
+  if slot > 0 {
+    bits_count_entries(filled, cells, slot - 1)
+    one_more_bit(filled, slot - 1)
+    packed_around(cells[..slot], slot - 1)
+  }
+}
+
+proof fn packed_around<V: Plain + Equal>(cells: [Entry<V>?], slot: Int) {
+  require 0 <= slot < cells.size
+  claim if cells[slot] is some(entry) {
+    packed(cells) == packed(cells[..slot]) + [entry] + packed(cells[slot + 1..])
+  } else {
+    packed(cells) == packed(cells[..slot]) + packed(cells[slot + 1..])
+  }
+
+  prove cells == cells[..slot] + [cells[slot]] + cells[slot + 1..]
+}
+
+// A filled slot's entry is found by counting the bits below it.
+proof fn bits_find_entry<V: Plain + Equal>(filled: u64, cells: [Entry<V>?], slot: Int) {
+  require is_bitmap_of(filled, cells), has_bit(filled, slot)
+  claim packed(cells).get(bits_below(filled, slot)) == cells[slot]
+
+  bits_count_entries(filled, cells, slot)
+  packed_around(cells, slot)
+}
+
+// Writing to a slot inserts or replaces one entry of the packed array.
+proof fn write_to_array<V: Plain + Equal>(
+  filled: u64,
+  cells: [Entry<V>?],
+  slot: Int,
+  entry: Entry<V>,
+) {
+  require is_bitmap_of(filled, cells), 0 <= slot < group_slots
+
+  spec at = bits_below(filled, slot)
+  spec array = packed(cells)
+  spec written = packed(cells.with_item_at(slot, some(entry)))
+  claim if cells[slot] is none {
+    0 <= at <= array.size
+      and written == array[..at] + [entry] + array[at..]
+      and is_bitmap_of(with_slot(filled, slot), cells.with_item_at(slot, some(entry)))
+      and with_slot(filled, slot).count_ones() == written.size
+  } else {
+    0 <= at < array.size
+      and written == array.with_item_at(at, entry)
+      and is_bitmap_of(filled, cells.with_item_at(slot, some(entry)))
+  }
+
+  bits_count_entries(filled, cells, slot)
+  packed_around(cells, slot)
+  packed_around(cells.with_item_at(slot, some(entry)), slot)
+  prove cells.with_item_at(slot, some(entry))[..slot] == cells[..slot]
+  prove cells.with_item_at(slot, some(entry))[slot + 1..] == cells[slot + 1..]
+  bits_count_entries(with_slot(filled, slot), cells.with_item_at(slot, some(entry)), group_slots)
+}
+
+proof fn run_in_array<V: Plain + Equal>(filled: u64, cells: [Entry<V>?], slot: Int, run: Int) {
+  require is_bitmap_of(filled, cells), 0 <= slot < group_slots, 0 <= run <= group_slots - slot
+  require every bit in slot..slot + run { has_bit(filled, bit) }
+
+  spec start = bits_below(filled, slot)
+  claim has_bit(filled, slot) == (cells[slot] is not none)
+  claim bits_below(filled, slot + run) == start + run and 0 <= start <= packed(cells).size - run
+  claim every i in slot..slot + run { cells[i] == packed(cells)[start + i - slot] }
+
+  if run > 0 {
+    run_in_array(filled, cells, slot, run - 1)
+    one_more_bit(filled, slot + run - 1)
+    bits_find_entry(filled, cells, slot + run - 1)
+  } else {
+    bits_count_entries(filled, cells, slot)
+    packed_around(cells, slot)
+  }
+}
+
+proof fn empty_group<V: Plain + Equal>(cells: [Entry<V>?]) {
+  require cells.size == group_slots, every cell in cells { cell is none }
+  claim is_bitmap_of(0, cells) and packed(cells) == []
+
+  zero_has_no_bits()
+}
+
+// Writing to a slot changes only its own group.
+proof fn write_to_group<V: Plain + Equal>(cells: [Entry<V>?], slot: Int, entry: Entry<V>) {
+  require 0 <= slot < cells.size, cells.size % group_slots == 0
+
+  spec written = cells.with_item_at(slot, some(entry))
+  spec index = slot / group_slots
+  claim cells_of(written, index)
+    == cells_of(cells, index).with_item_at(slot % group_slots, some(entry))
+  claim every i in 0..cells.size / group_slots {
+    i == index or cells_of(written, i) == cells_of(cells, i)
+  }
+}
+
+pub proof fn packed_has_entries<V: Plain + Equal>(cells: [Entry<V>?]) {
+  claim every entry in packed(cells) { cells.has(some(entry)) }
+  claim every cell in cells {
+    if cell is some(entry) { packed(cells).has(entry) }
+  }
+}
