@@ -1,11 +1,12 @@
 // The numbered points, at 16 bytes each in a sparse table.
 import ./earth { Latitude, Longitude, Position }
+import ./merge { SortedKeys }
 import ./sparse
 
 const entry_bytes = 16
 
 // A latitude only needs 31 bits, which leaves the lowest one to mark a point that a road has used.
-type Stored { latitude_and_mark: i32, longitude: i32 }
+pub type Stored { latitude_and_mark: i32, longitude: i32 }
   where Latitude.of(latitude_and_mark >> 1) is not none and Longitude.of(longitude) is not none
 
 pub type Points { by_number: sparse.Table<Stored> }
@@ -37,9 +38,9 @@ fn Points.visit_one(edit self, number: Int) -> Position? {
   @by_number.update(number, stored => stored.marked_used())?.position()
 }
 
-// Calls `report` with the number of each point that was never visited, in rising order.
-pub fn Points.each_unused<E>(take self, report: fn(Int) fails E) {
-  (take @by_number).drain_sorted(stored => not stored.is_used(), report)
+// Returns the number of each point that was never visited, in rising order.
+pub fn Points.into_unused(take self) -> SortedKeys<Stored> {
+  (take @by_number).into_keys(stored => not stored.is_used())
 }
 
 pub fn Points.count(self) -> Size { @by_number.size }

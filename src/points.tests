@@ -1,4 +1,4 @@
-import ./helpers { item_bytes }
+import ./helpers { item_bytes, key_list }
 import ./slots
 
 test "a number keeps its first position" (number: Int, first: Position, second: Position) {
@@ -21,10 +21,9 @@ test "visiting a point marks it as used, and doesn't move it" (
   position: Position,
   other: Position,
 ) {
-  var points = Points.new(), unused = List<Int>()
+  var points = Points.new()
   for number in [5, -1, 3] { expect points.add(number, position) is none }
   expect points.visit([3, 4, 3]) == [position, none, position]
   expect points.add(3, other) == if other == position { none } else { position }
-  points.each_unused(number => unused.push(number))
-  expect unused == [-1, 5]
+  expect key_list(points.into_unused()) == [-1, 5]
 }

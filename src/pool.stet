@@ -5,6 +5,8 @@
 // A pool fills each hole at once with its last block. It only allocates whole pages, which are the
 // same size in every pool, so a page that one pool frees suits the next one that grows.
 
+part proofs/pool
+
 pub const page_items = 1024
 
 pub type Width = Int where 1 <= it <= 64
@@ -64,6 +66,10 @@ pub inline fn Pool.block(self, block: Size) -> [T] {
 pub inline fn Pool.set(edit self, block: Size, at: Size, item: T) {
   require block < @block_count, at < @width
   claim @blocks == (old @blocks).with_item_at(block, (old @blocks)[block].with_item_at(at, item))
+  claim every other: T {
+    @count_of(other)
+      == (old self).count_of(other) + Int(other == item) - Int(other == (old @blocks)[block][at])
+  }
 
   @pages[block / @blocks_per_page][block % @blocks_per_page * @width + at] = item
   @blocks = proof_only(@blocks.with_item_at(block, @blocks[block].with_item_at(at, item)))
@@ -74,6 +80,9 @@ pub fn Pool.push(edit self, others: [T], at: Size, item: T) -> Size {
   require others.size + 1 == @width, at <= others.size
   claim @blocks == old @blocks + [others[..at] + [item] + others[at..]]
   claim result == old @block_count
+  claim every other: T {
+    @count_of(other) == (old self).count_of(other) + others.count_of(other) + Int(other == item)
+  }
 
   page_number = @block_count / @blocks_per_page
   if page_number == @pages.size {
@@ -98,6 +107,9 @@ pub fn Pool.swap_remove(edit self, block: Size) {
   claim @blocks
     == (old @blocks).with_item_at(block, (old @blocks)[old @block_count - 1])[..old @block_count
       - 1]
+  claim every item: T {
+    @count_of(item) == (old self).count_of(item) - (old @blocks)[block].count_of(item)
+  }
 
   last = @block_count - 1
   (from_page, from) = (last / @blocks_per_page, last % @blocks_per_page * @width)
@@ -119,6 +131,19 @@ pub fn Pool.swap_remove(edit self, block: Size) {
 }
 
 // Every item of every block is in one of the pages, and they hold nothing else.
-pub fn Pool.into_pages(take self) -> List<List<T>> { take @pages }
+pub fn Pool.into_pages(take self) -> List<List<T>> {
+  claim every item: T { result.sum(page => page.count_of(item)) == @count_of(item) }
+
+  prove every item: T { @pages.sum(page => page.count_of(item)) == @count_of(item) } by {
+    count_in_pages(self, @pages.size, item)
+  }
+
+  take @pages
+}
+
+pub spec fn Pool.count_of(self, item: T) -> Int {
+  opaque
+  @blocks.sum(block => block.count_of(item))
+}
 
 pub fn Pool.page_count(self) -> Size { @pages.size }

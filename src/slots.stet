@@ -28,6 +28,8 @@ pub type Slots<V: Plain + Equal> {
   claim every i, group in @groups { is_bitmap_of(group.filled, cells_of(@cells, i)) }
   claim every i, group in @groups { has_array(@pools, group, packed(cells_of(@cells, i))) }
   claim share_no_block(@groups)
+  // No copy of an entry is left behind when its array moves.
+  claim every entry: Entry<V> { copies(@pools, entry) == @cells.count_of(some(entry)) }
 
 pub fn Slots.new<V: Plain + Equal>(group_count: Size) -> Slots<V> {
   claim result.cells.size == group_count * group_slots
@@ -96,6 +98,13 @@ pub inline fn Slots.set(edit self, slot: Size, entry: Entry<V>) {
   group = @groups[slot / group_slots]
   at = filled_below(group.filled, slot % group_slots)
   @pools[group.size() - 1].set(group.block, at, entry)
+  proof bits_find_entry(group.filled, cells_of(@cells, slot / group_slots), slot % group_slots)
+  prove (old @pools)[group.size() - 1].blocks[group.block][at] == @cells[slot]
+  prove every other: Entry<V> {
+    copies(@pools, other)
+      == copies(old @pools, other) + Int(other == entry) - Int(@cells[slot] == other)
+  }
+
   proof write_to_array(
     group.filled,
     cells_of(@cells, slot / group_slots),
@@ -125,9 +134,25 @@ pub fn Slots.fill(edit self, slot: Size, entry: Entry<V>) {
     })
   }
 
+  spec array = packed(cells_of(@cells, index))
+  prove every other: Entry<V> {
+    copies(@pools, other) == copies(old @pools, other) + array.count_of(other) + Int(other == entry)
+  }
+
   @groups[index] = Group { filled: with_slot(group.filled, slot % group_slots), block }
   @cells = proof_only(@cells.with_item_at(slot, some(entry)))
-  if width > 0 { release(edit @groups, edit @pools[width - 1], group.block) }
+  if width == 0 { return }
+
+  spec with_both = @pools
+  prove @pools[width - 1].blocks[group.block] == array
+  release(edit @groups, edit @pools[width - 1], group.block)
+  prove every other: Entry<V> {
+    copies(@pools, other) == copies(with_both, other) - array.count_of(other)
+  }
+
+  prove every other: Entry<V> {
+    copies(@pools, other) == copies(old @pools, other) + Int(other == entry)
+  }
 }
 
 // Empties a group's slots, and gives back its array.
@@ -138,11 +163,18 @@ pub fn Slots.clear_group(edit self, index: Size) {
   }
 
   group = replace(edit @groups[index], Group {})
-  @cells = proof_only(
-    @cells[..index * group_slots] + no_entries<V>(group_slots) + @cells[(index + 1) * group_slots..]
-  )
+  prove every other in @groups { not other.owns(group.size(), group.block) }
+  spec cleared = cells_of(@cells, index)
+  @cells = proof_only(without_group(@cells, index))
   prove every i in 0..@groups.size { i == index or cells_of(@cells, i) == cells_of(old @cells, i) }
   proof empty_group(cells_of(@cells, index))
+  prove every entry: Entry<V> {
+    @cells.count_of(some(entry))
+      == (old @cells).count_of(some(entry)) - packed(cleared).count_of(entry)
+  } by {
+    count_after_clearing(old @cells, index, entry)
+  }
+
   if group.filled != 0 {
     release(edit @groups, edit @pools[group.size() - 1], group.block)
   }
@@ -161,8 +193,20 @@ pub inline fn Slots.prefetch(self, keys: [Int], fetch: fn([Entry<V>], Int)) {
 
 // Every entry is in one of the pages, and they hold nothing else.
 pub fn Slots.into_pages(take self) -> List<List<Entry<V>>> {
+  claim every entry: Entry<V> {
+    result.sum(page => page.count_of(entry)) == @cells.count_of(some(entry))
+  }
+
+  spec pools = @pools
   var pages = List<List<Entry<V>>>()
-  for each in take @pools { pages.append(each.into_pages()) }
+  for i, arrays in take @pools {
+    invariant every entry: Entry<V> {
+      pages.sum(page => page.count_of(entry)) == copies(pools[..i], entry)
+    }
+
+    pages.append(arrays.into_pages())
+  }
+
   pages
 }
 
@@ -179,6 +223,16 @@ pub spec fn cells_of<V: Plain + Equal>(cells: [Entry<V>?], group: Int) -> [Entry
 
 spec fn no_entries<V: Plain + Equal>(count: Int) -> [Entry<V>?] {
   range_list(0, count).map(_ => none)
+}
+
+spec fn without_group<V: Plain + Equal>(cells: [Entry<V>?], group: Int) -> [Entry<V>?] {
+  require 0 <= group < cells.size / group_slots
+
+  cells[..group * group_slots] + no_entries<V>(group_slots) + cells[(group + 1) * group_slots..]
+}
+
+spec fn copies<V: Plain + Equal>(pools: [Pool<Entry<V>>], entry: Entry<V>) -> Int {
+  pools.sum(each => each.count_of(entry))
 }
 
 spec fn has_array<V: Plain + Equal>(
@@ -234,6 +288,11 @@ fn release<V: Plain + Equal>(edit groups: List<Group>, edit arrays: Pool<Entry<V
   // Every group still has the array that it had.
   claim groups.size == old groups.size and share_no_block(groups)
   claim arrays.width == old arrays.width
+  claim every entry: Entry<V> {
+    arrays.count_of(entry)
+      == (old arrays).count_of(entry) - (old arrays.blocks)[block].count_of(entry)
+  }
+
   claim every i, group in groups {
     spec was = (old groups)[i]
     if was.size() == arrays.width {

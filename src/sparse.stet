@@ -1,4 +1,5 @@
 // A sparse hash table with Int keys and linear probing. An empty slot costs two bits.
+import ./merge { SortedKeys }
 import ./slots { Entry, Slots, cells_of, group_slots, home_slot }
 
 // The table doubles when three quarters of its slots are filled.
@@ -117,35 +118,48 @@ pub fn Table.prefetch_for_get(self, keys: [Int]) {
   })
 }
 
-// Calls `visit` with each key whose value passes the test, in rising order. A list of the keys
-// could take half as much memory again as the table, so this sorts each page where it is, and
-// merges them.
-pub fn Table.drain_sorted<V: Plain + Equal, E>(
-  take self,
-  test: fn(V) -> Bool,
-  visit: fn(Int) fails E,
-) {
-  var pages = (take @slots).into_pages()
-
-  // Each page is sorted backward, so that its least key is the one to pop.
-  var heads = Heap<(Int, Size)>()
-  for i, edit page in pages {
-    page.retain(entry => test(entry.value))
-    page.sort_by_int(entry => ~entry.key)
-    if page.pop() is some(least) { heads.push((least.key, i), has_lower_key) }
+// Returns each key whose value passes the test, once.
+pub fn Table.into_keys(take self, test: fn(V) -> Bool) -> SortedKeys<V> {
+  claim every key: Int {
+    result.count_of(key) == Int(@contents.get(key) is some(value) and test(value))
   }
 
-  while heads.peek() is some((key, i)) {
-    visit(key)
-    if pages[i].pop() is some(next) {
-      heads.replace_first((next.key, i), has_lower_key)
+  spec contents = @contents
+  pages = @into_pages()
+  prove every key: Int {
+    pages.sum(page => page.count(entry => entry.key == key and test(entry.value)))
+      == Int(contents.get(key) is some(value) and test(value))
+  } by {
+    if contents.get(key) is some(value) and test(value) {
+      prove every page in pages {
+        page.count(entry => entry.key == key and test(entry.value))
+          == page.count_of(Entry { key, value })
+      }
     } else {
-      heads.pop(has_lower_key)
+      prove every page in pages {
+        page.count(entry => entry.key == key and test(entry.value)) == 0
+      }
     }
   }
+
+  SortedKeys.new(pages, test)
 }
 
-fn has_lower_key(a: (Int, Size), b: (Int, Size)) -> Bool { a.0 < b.0 }
+fn Table.into_pages(take self) -> List<List<Entry<V>>> {
+  claim every entry: Entry<V> {
+    result.sum(page => page.count_of(entry)) == Int(@contents.get(entry.key) == entry.value)
+  }
+
+  claim every page in result {
+    every entry in page { @contents.get(entry.key) == entry.value }
+  }
+
+  prove every entry: Entry<V> {
+    @slots.cells.count_of(some(entry)) == Int(@contents.get(entry.key) == entry.value)
+  }
+
+  (take @slots).into_pages()
+}
 
 pub fn Table.slot_count(self) -> Int { @slots.count() }
 

@@ -1,3 +1,5 @@
+import ./helpers { key_list }
+
 // A run of keys is long enough to make the table grow, and short runs often repeat a key.
 type Step = add(key: Int, value: Int) | add_run(first: u8, count: u8, stride: u8) | bump(key: u8)
 
@@ -13,8 +15,7 @@ fn expect_same(edit table: Table<Int>, model: Map<Int, Int>) {
 }
 
 fn expect_drains(take table: Table<Int>, model: Map<Int, Int>) {
-  var keys = List<Int>()
-  table.drain_sorted(value => value % 3 != 0, key => keys.push(key))
+  keys = key_list(table.into_keys(value => value % 3 != 0))
   expect keys == model.keys().filter(key => model.get(key) is some(v) and v % 3 != 0).sorted()
 }
 

@@ -90,10 +90,11 @@ pub fn Survey.finish<E>(take self, flag: fn(Finding) fails E) -> Summary {
     road_bytes: @road_lines.bytes_spent(road_entry_bytes),
   }
 
-  (take @points).each_unused(number => {
+  var unused = (take @points).into_unused()
+  while unused.next() is some(number) {
     summary.counts.unused_points += 1
     flag(:unused(number))
-  })
+  }
 
   summary
 }

@@ -116,3 +116,23 @@ pub proof fn packed_has_entries<V: Plain + Equal>(cells: [Entry<V>?]) {
     if cell is some(entry) { packed(cells).has(entry) }
   }
 }
+
+proof fn count_in_array<V: Plain + Equal>(cells: [Entry<V>?], entry: Entry<V>) {
+  claim packed(cells).count_of(entry) == cells.count_of(some(entry))
+
+  if cells.size > 0 {
+    count_in_array(cells[..cells.size - 1], entry)
+    packed_around(cells, cells.size - 1)
+  }
+}
+
+proof fn count_after_clearing<V: Plain + Equal>(cells: [Entry<V>?], group: Int, entry: Entry<V>) {
+  require 0 <= group < cells.size / group_slots
+  claim without_group(cells, group).count_of(some(entry))
+    == cells.count_of(some(entry)) - packed(cells_of(cells, group)).count_of(entry)
+
+  count_in_array(cells_of(cells, group), entry)
+  prove no_entries<V>(group_slots).count_of(some(entry)) == 0
+  prove cells
+    == cells[..group * group_slots] + cells_of(cells, group) + cells[(group + 1) * group_slots..]
+}
