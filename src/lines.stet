@@ -1,6 +1,6 @@
 // The lines of the input files. Each is a row of words with spaces or tabs between them.
 import ./earth { Position }
-import ./regions { Outline }
+import ./shapes { Outline }
 
 pub table Problem | message: LogLine {
   bad_point       | "expected a point's number, latitude and longitude"

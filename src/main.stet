@@ -5,7 +5,8 @@ import cli
 import io
 import system
 import ./lines
-import ./regions { Outline, Regions }
+import ./shapes { Outline }
+import ./regions { Regions }
 import ./report
 import ./sparse
 import ./survey { Finding, Summary, Survey }

@@ -4,13 +4,10 @@
 // The test is exact, so two outlines that share a border never both claim a midpoint, and never
 // both miss it. The map is cut into bands of latitude, so that a ray is only tried on nearby edges.
 import ./earth { Midpoint, Position }
+import ./shapes { Outline, outside_name }
 
 // The region for midpoints that are in no outline.
 pub const outside = 0
-const outside_name = "(outside)"
-
-// The last corner joins the first. Outlines with the same name are parts of one region.
-pub data Outline { name: Text, corners: List<Position> }
 
 // An edge from its southern end to its northern one. It includes the first, but not the second.
 type Edge { south: i32, south_longitude: i32, north: i32, north_longitude: i32 }
