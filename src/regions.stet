@@ -1,10 +1,12 @@
-// Finds the region that holds a midpoint.
+// Finds the region that holds a midpoint, as shapes.stet defines it.
 //
 // A midpoint is inside an outline if a ray going east from it crosses an odd number of its edges.
 // The test is exact, so two outlines that share a border never both claim a midpoint, and never
 // both miss it. The map is cut into bands of latitude, so that a ray is only tried on nearby edges.
 import ./earth { Midpoint, Position }
-import ./shapes { Outline, outside_name }
+import ./shapes { Outline, outside_name, region_name }
+
+part proofs/regions
 
 // The region for midpoints that are in no outline.
 pub const outside = 0
@@ -16,42 +18,64 @@ type Edge { south: i32, south_longitude: i32, north: i32, north_longitude: i32 }
 type Strip { region: Size, west: Int, east: Int, edges: List<Edge> }
 
 // Each band's strips are in the order of their outlines.
+type Bands { south: i32, height: Int, strips: List<List<Strip>> } where height > 0
+
 pub type Regions {
   pub readonly names: List<Text>,
-  south: Int,
-  band_height: Int,
-  bands: List<List<Strip>>,
-} where band_height > 0
+  bands: Bands,
+  pub readonly outlines: ProofOnly<List<Outline>>,
+}
+  claim @names.all_distinct(name => name)
+  claim every midpoint: Midpoint {
+    @names.get(@bands.region_at(midpoint) else outside) is some(name)
+      and name == region_name(@outlines, midpoint)
+  }
 
 pub fn Regions.new(outlines: [Outline]) -> Regions {
+  claim result.outlines == outlines
+
   edges = outlines.map(outline => edges_of(outline.corners))
-  var regions = Regions.with_bands_for(edges), numbers = Map<Text, Size>()
+  var bands = Bands.sized_for(edges), numbers = Map<Text, Size>()
   numbers[outside_name] = outside
   for i, outline in outlines {
+    invariant numbers.get(outside_name) == outside
+    invariant every number, entry in numbers.entry_list() { entry.value == number }
+    invariant every midpoint: Midpoint {
+      if outlines[..i].find_where(each => shapes.holds(each.corners, midpoint)) is some(first) {
+        numbers.has(outlines[first].name)
+          and bands.region_at(midpoint) == numbers.get(outlines[first].name)
+      } else {
+        bands.region_at(midpoint) is none
+      }
+    }
+
     next = numbers.size
-    regions.add(numbers.get_or_insert(outline.name, next), edges[i])
+    bands.add(numbers.get_or_insert(outline.name, next), edges[i])
   }
 
-  regions.names = numbers.keys()
-  regions
+  Regions { names: numbers.keys(), bands, outlines: proof_only(outlines) }
 }
 
-// Returns the region of the first outline that holds the midpoint, as an index into `names`.
+// Returns an index into `names`.
 pub fn Regions.locate(self, midpoint: Midpoint) -> Size {
-  band = @bands.get(@band_of(midpoint.twice_latitude.floor_div(2))) else return outside
-  for strip in band {
-    if 2 * strip.west <= midpoint.twice_longitude < 2 * strip.east
-        and strip.edges.count(edge => edge.is_due_east_of(midpoint)) % 2 == 1 {
-      return strip.region
-    }
-  }
+  // It's the region of the first outline that holds the midpoint.
+  claim result < @names.size and @names[result] == region_name(@outlines, midpoint)
 
-  outside
+  @bands.locate(midpoint) else outside
+}
+
+fn Bands.locate(self, midpoint: Midpoint) -> Size? {
+  claim result == @region_at(midpoint)
+
+  band = try @strips.get(@band_of(midpoint.twice_latitude.floor_div(2)))
+  band.first_where(strip => strip.holds(midpoint))?.region
 }
 
 // A band is at least four times as tall as the average edge, so most edges are stored only once,
 // and there are no more bands than edges.
-fn Regions.with_bands_for(outlines: [List<Edge>]) -> Regions {
+fn Bands.sized_for(outlines: [List<Edge>]) -> Bands {
+  claim every band in result.strips { band.is_empty() }
+
   var count = 0, total_height = 0, south = Int.max_value(), north = Int.min_value()
   for edges in outlines {
     for edge in edges {
@@ -61,29 +85,83 @@ fn Regions.with_bands_for(outlines: [List<Edge>]) -> Regions {
     }
   }
 
-  if count == 0 {
-    return Regions { names: [], south: 0, band_height: 1, bands: [] }
-  }
+  if count == 0 { return Bands { south: 0, height: 1, strips: [] } }
 
-  band_height = max(4 * total_height, north - south).ceil_div(count)
-  bands = List.filled_by((north - south).ceil_div(band_height), _ => List<Strip>())
-  Regions { names: [], south, band_height, bands }
+  height = max(4 * total_height, north - south).ceil_div(count)
+  strips = List.filled_by((north - south).ceil_div(height), _ => List<Strip>())
+  Bands { south: i32(south), height, strips }
 }
 
-fn Regions.add(edit self, region: Size, edges: [Edge]) {
+fn Bands.add(edit self, region: Size, edges: [Edge]) {
+  proved require is_closed(edges)
+  claim every midpoint: Midpoint {
+    @region_at(midpoint)
+      == ((old self).region_at(midpoint) else region_if_inside(region, edges, midpoint))
+  }
+
+  edges_by_band = @by_band(edges)
+  for band, nearby in edges_by_band {
+    invariant @south == old @south and @height == old @height and @strips.size == old @strips.size
+    invariant every other, _ in edges_by_band { _rest.has(other) or 0 <= other < @strips.size }
+    invariant every other, strips in @strips {
+      if not _rest.has(other) and edges_by_band.get(other) is some(own) {
+        adds_strip((old @strips)[other], strips, region, own)
+      } else {
+        strips == (old @strips)[other]
+      }
+    }
+
+    @strips[band].push(Strip.new(region, nearby))
+  }
+
+  prove every midpoint: Midpoint {
+    @region_at(midpoint)
+      == ((old self).region_at(midpoint) else region_if_inside(region, edges, midpoint))
+  } by {
+    band = @band_at(midpoint.twice_latitude.floor_div(2))
+    band_is_enough(old self, edges, midpoint)
+    prove (edges_by_band.get(band) else []) == (old self).edges_in(band, edges)
+    if edges_by_band.get(band) is some(own) {
+      new_strip_comes_last((old @strips)[band], @strips[band], region, own, midpoint)
+    } else {
+      prove not surround(edges, midpoint)
+      prove @strips.get(band) == (old @strips).get(band)
+    }
+  }
+}
+
+fn Bands.by_band(self, edges: [Edge]) -> Map<Int, List<Edge>> {
+  claim every band: Int { (result.get(band) else []) == @edges_in(band, edges) }
+
   var edges_by_band = Map<Int, List<Edge>>()
-  for edge in edges {
-    for band in @band_of(edge.south)..=@band_of(edge.north - 1) {
+  for i, edge in edges {
+    invariant every other: Int {
+      (edges_by_band.get(other) else []) == @edges_in(other, edges[..i])
+    }
+
+    first = @band_of(edge.south)
+    for band in first..@band_of(edge.north - 1) + 1 {
+      invariant every other: Int {
+        (edges_by_band.get(other) else [])
+          == if first <= other < band {
+            @edges_in(other, edges[..i]) + [edge]
+          } else {
+            @edges_in(other, edges[..i])
+          }
+      }
+
       edges_by_band.get_or_insert(band, []).push(edge)
     }
   }
 
-  for band, nearby in edges_by_band { @bands[band].push(Strip.new(region, nearby)) }
+  edges_by_band
 }
 
-fn Regions.band_of(self, latitude: Int) -> Int { (latitude - @south).floor_div(@band_height) }
+fn Bands.band_of(self, latitude: Int) -> Int { (latitude - @south).floor_div(@height) }
 
 fn Strip.new(region: Size, edges: [Edge]) -> Strip {
+  claim result.region == region and result.edges == edges and result.is_bounded()
+
   var west = Int.max_value(), east = Int.min_value()
   for edge in edges {
     west = min(west, Int(min(edge.south_longitude, edge.north_longitude)))
@@ -93,11 +171,33 @@ fn Strip.new(region: Size, edges: [Edge]) -> Strip {
   Strip { region, west, east, edges }
 }
 
+fn Strip.holds(self, midpoint: Midpoint) -> Bool {
+  claim result == (@is_beside(midpoint) and surround(@edges, midpoint))
+
+  2 * @west <= midpoint.twice_longitude < 2 * @east
+    and @edges.count(edge => edge.is_due_east_of(midpoint)) % 2 == 1
+}
+
 // An edge that runs east to west is left out, since no ray crosses it.
 fn edges_of(corners: [Position]) -> List<Edge> {
+  claim is_closed(result)
+  claim every midpoint: Midpoint {
+    surround(result, midpoint) == shapes.holds(corners, midpoint)
+  }
+
   var edges = List<Edge>()
   for i, from in corners {
+    invariant every midpoint: Midpoint {
+      edges.count(edge => edge.meets_ray(midpoint)) == shapes.crossings(corners, i, midpoint)
+    }
+
+    invariant every midpoint: Midpoint {
+      (edges.count(edge => edge.spans(midpoint)) % 2 == 0)
+        == (i == corners.size or is_north(corners[i], midpoint) == is_north(corners[0], midpoint))
+    }
+
     to = corners[(i + 1) % corners.size]
+    prove to == (corners.get(i + 1) else corners[0])
     if from.latitude < to.latitude { edges.push(Edge.new(from, to)) }
     if from.latitude > to.latitude { edges.push(Edge.new(to, from)) }
   }
@@ -106,6 +206,12 @@ fn edges_of(corners: [Position]) -> List<Edge> {
 }
 
 fn Edge.new(south: Position, north: Position) -> Edge {
+  require south.latitude < north.latitude
+  claim every midpoint: Midpoint {
+    result.meets_ray(midpoint) == shapes.crosses(south, north, midpoint)
+      and result.meets_ray(midpoint) == shapes.crosses(north, south, midpoint)
+  }
+
   Edge {
     south: i32(south.latitude),
     south_longitude: i32(south.longitude),
@@ -116,6 +222,8 @@ fn Edge.new(south: Position, north: Position) -> Edge {
 
 // An edge that passes through the midpoint isn't east of it.
 fn Edge.is_due_east_of(self, midpoint: Midpoint) -> Bool {
+  claim result == @meets_ray(midpoint)
+
   height = Int(@north) - @south
   twice_rise = midpoint.twice_latitude - 2 * Int(@south)
   if not (0 <= twice_rise < 2 * height) { return false }
