@@ -1,6 +1,7 @@
 // The length of road in each region.
 import ./earth { Position }
 import ./regions { Regions }
+import ./shapes
 
 // Lengths are whole millimetres, so that sums are exact in any order. An Int could overflow on a
 // gigabyte of very long segments.
@@ -72,11 +73,12 @@ spec fn mm_in(regions: Regions, region: Int, stops: [Position?]) -> Int {
 spec fn last_segment_in(regions: Regions, region: Int, stops: [Position?]) -> Int? {
   from = try (try stops.get(stops.size - 2))
   to = try (try stops.get(stops.size - 1))
-  (home, mm) = try place_and_length(regions, from, to)
-  if home == region { mm } else { none }
+  (midpoint, mm) = try midpoint_and_length(from, to)
+  name = try regions.names.get(region)
+  if name == shapes.region_name(regions.outlines, midpoint) { mm } else { none }
 }
 
 // Only the claims call this. It's optional so that a proof can read a call that panics as none.
-fn place_and_length(regions: Regions, from: Position, to: Position) -> (Int, Int)? {
-  (regions.locate(earth.midpoint(from, to)), earth.distance_mm(from, to))
+fn midpoint_and_length(from: Position, to: Position) -> (earth.Midpoint, Int)? {
+  (earth.midpoint(from, to), earth.distance_mm(from, to))
 }
