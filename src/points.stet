@@ -11,10 +11,36 @@ pub type Stored { latitude_and_mark: i32, longitude: i32 }
 
 pub type Points { by_number: sparse.Table<Stored> }
 
-pub fn Points.new() -> Points { Points { by_number: sparse.Table.new<Stored>() } }
+pub spec fn Points.position_of(self, number: Int) -> Position? {
+  @by_number.contents.get(number)?.position()
+}
+
+pub spec fn Points.is_unused(self, number: Int) -> Bool {
+  @by_number.contents.get(number) is some(stored) and not stored.is_used()
+}
+
+pub fn Points.new() -> Points {
+  claim result.count() == 0
+  claim every number: Int {
+    result.position_of(number) is none and not result.is_unused(number)
+  }
+
+  Points { by_number: sparse.Table.new<Stored>() }
+}
 
 // A number keeps its first position. If this one conflicts with it, the first is returned.
 pub fn Points.add(edit self, number: Int, position: Position) -> Position? {
+  spec first = (old self).position_of(number)
+  claim @position_of(number) == (first else position)
+  claim if first is none or first == position { result is none } else { result == first }
+  claim @is_unused(number) == (first is none or (old self).is_unused(number))
+  claim @count() == (old self).count() + Int(first is none)
+  claim every other: Int {
+    other == number
+      or (@position_of(other) == (old self).position_of(other)
+        and @is_unused(other) == (old self).is_unused(other))
+  }
+
   kept = (try @by_number.add(number, Stored.of(position))).position()
   if kept == position { none } else { kept }
 }
@@ -24,22 +50,43 @@ pub fn Points.prefetch(self, numbers: [Int]) { @by_number.prefetch_for_add(numbe
 
 // Marks a road's points as used, and returns the position of each, or none for one that's missing.
 pub fn Points.visit(edit self, numbers: [Int]) -> List<Position?> {
+  claim result == numbers.map(number => (old self).position_of(number))
+  claim @has_visited(old self, numbers)
+
   var stops = List<Position?>()
   stops.reserve(numbers.size)
-  for batch in numbers.chunks(sparse.prefetch_batch) {
-    @by_number.prefetch_for_get(batch)
-    for number in batch { stops.push(@visit_one(number)) }
+  for i, number in numbers {
+    invariant stops == numbers[..i].map(each => (old self).position_of(each))
+    invariant @has_visited(old self, numbers[..i])
+
+    if i % sparse.prefetch_batch == 0 {
+      @by_number.prefetch_for_get(numbers[i..].first_items(sparse.prefetch_batch))
+    }
+
+    stops.push(@visit_one(number))
   }
 
   stops
 }
 
+// These numbers are now marked as used, and nothing else has changed.
+pub spec fn Points.has_visited(self, before: Points, numbers: [Int]) -> Bool {
+  @count() == before.count() and every number: Int {
+    @position_of(number) == before.position_of(number)
+      and @is_unused(number) == (before.is_unused(number) and not numbers.has(number))
+  }
+}
+
 fn Points.visit_one(edit self, number: Int) -> Position? {
+  claim result == (old self).position_of(number) and @has_visited(old self, [number])
+
   @by_number.update(number, stored => stored.marked_used())?.position()
 }
 
 // Returns the number of each point that was never visited, in rising order.
 pub fn Points.into_unused(take self) -> SortedKeys<Stored> {
+  claim every number: Int { result.count_of(number) == Int(@is_unused(number)) }
+
   (take @by_number).into_keys(stored => not stored.is_used())
 }
 
