@@ -46,6 +46,8 @@ fn run(options: Options, flag: fn(Finding) fails io.Error) -> Summary {
   var survey = Survey.new(read_regions(options.regions))
   var batch = List<(Int, lines.Point)>()
   each_line(options.points, (line_number, line) => {
+    invariant survey.roads.is_empty()
+
     batch.push((line_number, lines.parse_point(line)))
     if batch.size == sparse.prefetch_batch {
       survey.add_points(batch, flag)
@@ -55,7 +57,7 @@ fn run(options: Options, flag: fn(Finding) fails io.Error) -> Summary {
 
   survey.add_points(batch, flag)
   each_line(options.roads, (line_number, line) => {
-    survey.add_road(line_number, lines.parse_road(line), flag)
+    if survey.add_road(line_number, lines.parse_road(line)) is some(finding) { flag(finding) }
   })
 
   survey.finish(flag)

@@ -33,15 +33,45 @@ pub data Summary {
   road_bytes: Int,
 }
 
+// `given` is every point so far, even a repeated one. `roads` is every road that wasn't a repeat.
 pub type Survey {
   regions: Regions,
   points: Points,
   road_lines: sparse.Table<Int>,  // The line on which each road's number first came.
   totals: Totals,
   counts: Counts,
+  pub readonly given: ProofOnly<List<Point>> = proof_only([]),
+  pub readonly roads: ProofOnly<List<Road>> = proof_only([]),
+}
+  // No point is lost or made up, and each has the first position that it was given.
+  claim every number: Int {
+    @points.position_of(number) == first_position(@given, number)
+  }
+  claim every number: Int {
+    @points.is_unused(number) == is_unused(@given, @roads, number)
+  }
+  claim every number: Int {
+    @road_lines.contents.has(number) == @roads.any(road => road.number == number)
+  }
+
+spec fn first_position(given: [Point], number: Int) -> Position? {
+  given[try given.find_where(point => point.number == number)].position
+}
+
+spec fn is_given(given: [Point], number: Int) -> Bool {
+  claim result == (first_position(given, number) is not none)
+
+  given.any(point => point.number == number)
+}
+
+spec fn is_unused(given: [Point], roads: [Road], number: Int) -> Bool {
+  is_given(given, number) and not roads.any(road => road.points.has(number))
 }
 
 pub fn Survey.new(take regions: Regions) -> Survey {
+  claim result.given == [] and result.roads == [] and result.counts == Counts {}
+  claim result.regions.outlines == regions.outlines
+
   totals = Totals.new(regions)
   Survey {
     regions,
@@ -54,32 +84,97 @@ pub fn Survey.new(take regions: Regions) -> Survey {
 
 // Each point comes with its line's number. A batch of `sparse.prefetch_batch` is fastest.
 pub fn Survey.add_points<E>(edit self, batch: [(Int, Point)], flag: fn(Finding) fails E) {
+  proved require @roads.is_empty()
+  claim @roads.is_empty()
+  claim if succeeds { @given == old @given + batch.map(line => line.1) }
+
   @points.prefetch(batch.map(((_, point)) => point.number))
-  for (line_number, point) in batch {
-    if @points.add(point.number, point.position) is some(kept) {
-      @counts.conflicts += 1
-      flag(:conflict(line_number, point, kept))
-    }
+  for i, (line_number, point) in batch {
+    invariant @roads.is_empty() and @given == old @given + batch[..i].map(line => line.1)
+
+    if @add_point(line_number, point) is some(conflict) { flag(conflict) }
   }
 }
 
-pub fn Survey.add_road<E>(edit self, line_number: Int, road: Road, flag: fn(Finding) fails E) {
+fn Survey.add_point(edit self, line_number: Int, point: Point) -> Finding? {
+  proved require @roads.is_empty()
+  claim @roads.is_empty() and @given == old @given + [point]
+
+  // A line is flagged exactly when it disagrees with the first line that has its number.
+  claim if first_position(old @given, point.number) is some(first) and first != point.position {
+    result == :conflict(line_number, point, first)
+  } else {
+    result is none
+  }
+
+  claim @counts == Counts { ..old @counts, conflicts: @counts.conflicts }
+  claim @counts.conflicts == old @counts.conflicts + Int(result is not none)
+
+  @given = proof_only(@given + [point])
+  prove every number: Int {
+    first_position(@given, number)
+      == if number == point.number {
+        some(first_position(old @given, number) else point.position)
+      } else {
+        first_position(old @given, number)
+      }
+  }
+
+  kept = try @points.add(point.number, point.position)
+  @counts.conflicts += 1
+  :conflict(line_number, point, kept)
+}
+
+pub fn Survey.add_road(edit self, line_number: Int, road: Road) -> Finding? {
+  spec is_repeat = (old @roads).any(earlier => earlier.number == road.number)
+  claim (result is some(:repeat(_, _, _))) == is_repeat
+  claim @given == old @given and @roads == if is_repeat { old @roads } else { old @roads + [road] }
+
+  // Any other road is reported exactly when it lacks a point, along with all that it lacks.
+  claim if not is_repeat {
+    if road.points.all(number => is_given(@given, number)) {
+      result is none
+    } else {
+      result is some(:missing(reported, lacks)) and reported == road.number and every number: Int {
+        lacks.has(number) == (road.points.has(number) and not is_given(@given, number))
+      }
+    }
+  }
+
+  claim @counts.roads == old @counts.roads + Int(not is_repeat)
+    and @counts.repeated_roads == old @counts.repeated_roads + Int(is_repeat)
+    and @counts.broken_roads == old @counts.broken_roads + Int(result is some(:missing(_, _)))
+    and @counts.conflicts == old @counts.conflicts
+    and @counts.unused_points == old @counts.unused_points
+
   if @road_lines.add(road.number, line_number) is some(first_line_number) {
     @counts.repeated_roads += 1
-    flag(:repeat(line_number, road.number, first_line_number))
-    return
+    return :repeat(line_number, road.number, first_line_number)
   }
 
   @counts.roads += 1
+  @roads = proof_only(@roads + [road])
   stops = @points.visit(road.points)
   @totals.add_road(@regions, stops)
-  if stops.any(stop => stop is none) {
-    @counts.broken_roads += 1
-    flag(:missing(road.number, missing_points(road, stops)))
-  }
+  prove every i, number in road.points { (stops[i] is not none) == is_given(@given, number) }
+  if stops.all(stop => stop is not none) { return none }
+  @counts.broken_roads += 1
+  :missing(road.number, missing_points(road, stops))
 }
 
 pub fn Survey.finish<E>(take self, flag: fn(Finding) fails E) -> Summary {
+  // Each point that no road names is flagged once, and no other is.
+  claim if succeeds {
+    every number: Int {
+      flag_unused(number).calls.size == Int(is_unused(@given, @roads, number))
+    }
+  }
+
+  claim if succeeds {
+    result.counts.unused_points == @counts.unused_points + flag_unused.calls.size
+      and result.counts == Counts { ..@counts, unused_points: result.counts.unused_points }
+  }
+
   var summary = Summary {
     by_region: List.filled_by(@regions.names.size, i => (@regions.names[i], @totals.by_region[i])),
     overall: @totals.overall(),
@@ -91,18 +186,38 @@ pub fn Survey.finish<E>(take self, flag: fn(Finding) fails E) -> Summary {
   }
 
   var unused = (take @points).into_unused()
+  spec all_unused = unused
+  spec at_start = summary
   while unused.next() is some(number) {
+    invariant every other: Int {
+      flag_unused(other).calls.size + unused.count_of(other) == all_unused.count_of(other)
+    }
+
+    invariant summary.counts.unused_points == at_start.counts.unused_points + flag_unused.calls.size
+
     summary.counts.unused_points += 1
-    flag(:unused(number))
+    flag_unused(number, flag)
   }
 
   summary
 }
 
+// A claim can count the calls of a function, but not those of a parameter.
+fn flag_unused<E>(number: Int, flag: fn(Finding) fails E) { flag(:unused(number)) }
+
 // Lists each missing point once, in the road's order.
 fn missing_points(road: Road, stops: [Position?]) -> List<Int> {
+  proved require stops.size == road.points.size
+  claim every number: Int {
+    result.has(number) == any i, stop in stops { stop is none and road.points[i] == number }
+  }
+
   var missing = Set<Int>()
   for i, stop in stops {
+    invariant every number: Int {
+      missing.has(number) == any j in 0..i { stops[j] is none and road.points[j] == number }
+    }
+
     if stop is none { missing.add(road.points[i]) }
   }
 
