@@ -4,7 +4,7 @@ import ./lines { Point, Road }
 import ./points { Points }
 import ./regions { Regions }
 import ./sparse
-import ./totals { Total, Totals }
+import ./totals { Total, Totals, mm_in, segments_in }
 
 const road_entry_bytes = 16
 
@@ -53,6 +53,13 @@ pub type Survey {
   claim every number: Int {
     @road_lines.contents.has(number) == @roads.any(road => road.number == number)
   }
+  claim @points.count() == distinct_numbers(@given)
+  // The totals are those of the roads' own points.
+  claim @totals.by_region.size == @regions.names.size
+  claim every region, total in @totals.by_region {
+    is_total(total, @regions, region, @given, @roads)
+  }
+  claim @totals.by_region.sum(total => total.segments) == whole_segments(@given, @roads)
 
 spec fn first_position(given: [Point], number: Int) -> Position? {
   given[try given.find_where(point => point.number == number)].position
@@ -68,16 +75,36 @@ spec fn is_unused(given: [Point], roads: [Road], number: Int) -> Bool {
   is_given(given, number) and not roads.any(road => road.points.has(number))
 }
 
+spec fn distinct_numbers(given: [Point]) -> Int {
+  last = given.last() else return 0
+  earlier = given[..given.size - 1]
+  distinct_numbers(earlier) + Int(not is_given(earlier, last.number))
+}
+
+spec fn stops_of(given: [Point], road: Road) -> [Position?] {
+  opaque
+  road.points.map(number => first_position(given, number))
+}
+
+spec fn is_total(total: Total, map: Regions, region: Int, given: [Point], roads: [Road]) -> Bool {
+  total.segments == roads.sum(road => segments_in(map, region, stops_of(given, road)))
+    and total.mm == roads.sum(road => mm_in(map, region, stops_of(given, road)))
+}
+
+// How often a road has two numbers side by side that were both given.
+spec fn whole_segments(given: [Point], roads: [Road]) -> Int {
+  roads.sum(road => totals.whole_segments(stops_of(given, road)))
+}
+
 pub fn Survey.new(take regions: Regions) -> Survey {
   claim result.given == [] and result.roads == [] and result.counts == Counts {}
   claim result.regions.outlines == regions.outlines
 
-  totals = Totals.new(regions)
   Survey {
+    totals: Totals.new(regions),
     regions,
     points: Points.new(),
     road_lines: sparse.Table.new<Int>(),
-    totals,
     counts: Counts {},
   }
 }
@@ -155,6 +182,7 @@ pub fn Survey.add_road(edit self, line_number: Int, road: Road) -> Finding? {
   @counts.roads += 1
   @roads = proof_only(@roads + [road])
   stops = @points.visit(road.points)
+  prove stops == stops_of(@given, road)
   @totals.add_road(@regions, stops)
   prove every i, number in road.points { (stops[i] is not none) == is_given(@given, number) }
   if stops.all(stop => stop is not none) { return none }
@@ -174,6 +202,20 @@ pub fn Survey.finish<E>(take self, flag: fn(Finding) fails E) -> Summary {
     result.counts.unused_points == @counts.unused_points + flag_unused.calls.size
       and result.counts == Counts { ..@counts, unused_points: result.counts.unused_points }
   }
+
+  // Each region's row has the segments whose midpoints it holds, and every whole segment is in one.
+  claim if succeeds {
+    result.by_region.size == @regions.names.size and every region, row in result.by_region {
+      row.0 == @regions.names[region] and is_total(row.1, @regions, region, @given, @roads)
+    }
+  }
+
+  claim if succeeds {
+    result.overall.segments == whole_segments(@given, @roads)
+      and result.overall.mm == result.by_region.sum(row => row.1.mm)
+  }
+
+  claim if succeeds { result.points == distinct_numbers(@given) }
 
   var summary = Summary {
     by_region: List.filled_by(@regions.names.size, i => (@regions.names[i], @totals.by_region[i])),

@@ -52,19 +52,19 @@ pub fn Totals.overall(self) -> Total {
   Total { segments: @by_region.sum(total => total.segments), mm: @by_region.sum(total => total.mm) }
 }
 
-spec fn whole_segments(stops: [Position?]) -> Int {
+pub spec fn whole_segments(stops: [Position?]) -> Int {
   if stops.size < 2 { return 0 }
   whole_segments(stops[..stops.size - 1])
     + Int(stops[stops.size - 2] is not none and stops[stops.size - 1] is not none)
 }
 
-spec fn segments_in(regions: Regions, region: Int, stops: [Position?]) -> Int {
+pub spec fn segments_in(regions: Regions, region: Int, stops: [Position?]) -> Int {
   if stops.size < 2 { return 0 }
   segments_in(regions, region, stops[..stops.size - 1])
     + Int(last_segment_in(regions, region, stops) is not none)
 }
 
-spec fn mm_in(regions: Regions, region: Int, stops: [Position?]) -> Int {
+pub spec fn mm_in(regions: Regions, region: Int, stops: [Position?]) -> Int {
   if stops.size < 2 { return 0 }
   mm_in(regions, region, stops[..stops.size - 1]) + (last_segment_in(regions, region, stops) else 0)
 }
