@@ -43,12 +43,19 @@ fn read_regions(file: cli.File) -> Regions {
 }
 
 fn run(options: Options, flag: fn(Finding) fails io.Error) -> Summary {
+  // Every road that's read goes to the survey.
+  claim after lines.parse_road returned road { Survey.add_road(road: road) called }
+
   var survey = Survey.new(read_regions(options.regions))
   var batch = List<(Int, lines.Point)>()
+  spec var parsed = List<lines.Point>()
   each_line(options.points, (line_number, line) => {
     invariant survey.roads.is_empty()
+    invariant survey.given + batch.map(each => each.1) == parsed
 
-    batch.push((line_number, lines.parse_point(line)))
+    point = lines.parse_point(line)
+    spec parsed += [point]
+    batch.push((line_number, point))
     if batch.size == sparse.prefetch_batch {
       survey.add_points(batch, flag)
       batch.clear()
@@ -56,6 +63,10 @@ fn run(options: Options, flag: fn(Finding) fails io.Error) -> Summary {
   })
 
   survey.add_points(batch, flag)
+
+  // Batching loses no point, and keeps their order, which decides each conflict.
+  prove survey.given == parsed
+
   each_line(options.roads, (line_number, line) => {
     if survey.add_road(line_number, lines.parse_road(line)) is some(finding) { flag(finding) }
   })
@@ -63,13 +74,21 @@ fn run(options: Options, flag: fn(Finding) fails io.Error) -> Summary {
   survey.finish(flag)
 }
 
+fn list_finding(finding: Finding, options: Options, print: fn([u8]) fails io.Error) {
+  if not options.summary { print(report.finding_line(finding)) }
+}
+
 fn main() -> u8 {
+  // Nothing that the survey finds is dropped on its way to the report.
+  claim after Survey.add_point returned some(found) { list_finding(found) called }
+  claim after Survey.add_road returned some(found) { list_finding(found) called }
+  claim every number: Int {
+    not survey.flag_unused(number) called or list_finding(Finding.unused(number)) called
+  }
+
   options = cli.read<Options>("roadtotals") catch e { return cli.report(e) }
   io.with_stdout(print => {
-    summary = run(options, finding => {
-      if not options.summary { print(report.finding_line(finding)) }
-    })
-
+    summary = run(options, finding => list_finding(finding, options, print))
     print(report.summary_lines(summary))
   }) catch e {
     return match e {
