@@ -10,6 +10,7 @@ pub type Stored { latitude_and_mark: i32, longitude: i32 }
   where Latitude.of(latitude_and_mark >> 1) is not none and Longitude.of(longitude) is not none
 
 pub type Points { by_number: sparse.Table<Stored> }
+  claim @by_number.is_well_sized()
 
 pub spec fn Points.position_of(self, number: Int) -> Position? {
   @by_number.contents.get(number)?.position()
@@ -94,7 +95,15 @@ pub fn Points.count(self) -> Size { @by_number.size }
 
 pub fn Points.slot_count(self) -> Int { @by_number.slot_count() }
 
-pub fn Points.bytes_spent(self) -> Int { @by_number.bytes_spent(entry_bytes) }
+pub fn Points.bytes_spent(self) -> Int {
+  // It counts at least 16 bytes for each point, and two bits for each slot.
+  claim result >= 16 * @count() + @slot_count() / 4
+
+  // Whatever the numbers are, it's at most 17.75 bytes a point, and a fixed 1 MB.
+  claim 4 * (result - (1 << 20) - 16) <= 71 * @count()
+
+  @by_number.bytes_spent(entry_bytes)
+}
 
 fn Stored.of(position: Position) -> Stored {
   claim result.position() == position and not result.is_used()

@@ -9,6 +9,9 @@ part proofs/pool
 
 pub const page_items = 1024
 
+// What's left over at the end of a full page is less than the widest block.
+pub const least_in_full_page = page_items - 63
+
 pub type Width = Int where 1 <= it <= 64
 
 // The blocks are numbered from 0, and fill the pages in order. A block never spans two pages.
@@ -79,7 +82,7 @@ pub inline fn Pool.set(edit self, block: Size, at: Size, item: T) {
 pub fn Pool.push(edit self, others: [T], at: Size, item: T) -> Size {
   require others.size + 1 == @width, at <= others.size
   claim @blocks == old @blocks + [others[..at] + [item] + others[at..]]
-  claim result == old @block_count
+  claim result == old @block_count and @item_count() == (old self).item_count() + @width
   claim every other: T {
     @count_of(other) == (old self).count_of(other) + others.count_of(other) + Int(other == item)
   }
@@ -146,4 +149,11 @@ pub spec fn Pool.count_of(self, item: T) -> Int {
   @blocks.sum(block => block.count_of(item))
 }
 
-pub fn Pool.page_count(self) -> Size { @pages.size }
+pub fn Pool.page_count(self) -> Size {
+  claim (result - 1) * least_in_full_page <= @item_count() <= result * page_items
+
+  prove least_in_full_page <= @blocks_per_page * @width <= page_items
+  @pages.size
+}
+
+pub spec fn Pool.item_count(self) -> Int { @block_count * @width }

@@ -1,3 +1,5 @@
+import sim
+
 type Step = push(at: u8, copies: u8) | remove(block: u16, times: u8) | set(block: u16, at: u8)
 
 test "a pool holds the same blocks as a list of lists" (width: Width, steps: List<Step>) {
@@ -37,4 +39,15 @@ test "a pool that's emptied gives back all of its pages but one" {
   expect pool.page_count() == 10
   for _ in 0..5000 { pool.swap_remove(0) }
   expect pool.page_count() == 1
+}
+
+test "a pool asks the heap for the pages that it counts, and for little else" {
+  width: Width = each(1, 3, 24, 41, 64)
+  others = List.filled(width - 1, 0)
+  var pool = Pool.new<Int>(width)
+  asked = sim.bytes_allocated(() => for _ in 0..50_000 / width { _ = pool.push(others, 0, 0) })
+
+  // The rest is the list of pages, at 24 bytes each, in every size that it has doubled through.
+  uncounted = asked - pool.page_count() * page_items * 8
+  expect 0 <= uncounted <= 4 * 24 * pool.page_count()
 }

@@ -30,6 +30,7 @@ pub type Slots<V: Plain + Equal> {
   claim share_no_block(@groups)
   // No copy of an entry is left behind when its array moves.
   claim every entry: Entry<V> { copies(@pools, entry) == @cells.count_of(some(entry)) }
+  claim stored_count(@pools) == filled_count(@cells)
 
 pub fn Slots.new<V: Plain + Equal>(group_count: Size) -> Slots<V> {
   claim result.cells.size == group_count * group_slots
@@ -135,17 +136,21 @@ pub fn Slots.fill(edit self, slot: Size, entry: Entry<V>) {
   }
 
   spec array = packed(cells_of(@cells, index))
+  prove stored_count(@pools) == stored_count(old @pools) + width + 1
   prove every other: Entry<V> {
     copies(@pools, other) == copies(old @pools, other) + array.count_of(other) + Int(other == entry)
   }
 
   @groups[index] = Group { filled: with_slot(group.filled, slot % group_slots), block }
   @cells = proof_only(@cells.with_item_at(slot, some(entry)))
+  prove filled_count(@cells) == filled_count(old @cells) + 1
+  prove every i, each in @groups { has_array(@pools, each, packed(cells_of(@cells, i))) }
   if width == 0 { return }
 
   spec with_both = @pools
   prove @pools[width - 1].blocks[group.block] == array
   release(edit @groups, edit @pools[width - 1], group.block)
+  prove stored_count(@pools) == stored_count(with_both) - width
   prove every other: Entry<V> {
     copies(@pools, other) == copies(with_both, other) - array.count_of(other)
   }
@@ -158,6 +163,7 @@ pub fn Slots.fill(edit self, slot: Size, entry: Entry<V>) {
 // Empties a group's slots, and gives back its array.
 pub fn Slots.clear_group(edit self, index: Size) {
   claim @cells.size == old @cells.size
+  claim every cell in cells_of(@cells, index) { cell is none }
   claim every i in 0..@cells.size / group_slots {
     i == index or cells_of(@cells, i) == cells_of(old @cells, i)
   }
@@ -165,6 +171,7 @@ pub fn Slots.clear_group(edit self, index: Size) {
   group = replace(edit @groups[index], Group {})
   prove every other in @groups { not other.owns(group.size(), group.block) }
   spec cleared = cells_of(@cells, index)
+  proof size_after_clearing(@cells, index)
   @cells = proof_only(without_group(@cells, index))
   prove every i in 0..@groups.size { i == index or cells_of(@cells, i) == cells_of(old @cells, i) }
   proof empty_group(cells_of(@cells, index))
@@ -212,7 +219,25 @@ pub fn Slots.into_pages(take self) -> List<List<Entry<V>>> {
 
 // Returns the size of the groups and of the pools' pages, including the room that's left in them.
 pub fn Slots.bytes_spent(self, entry_bytes: Size) -> Int {
-  @groups.size * group_bytes + @pools.sum(each => each.page_count()) * pool.page_items * entry_bytes
+  @groups.size * group_bytes + @page_count() * pool.page_items * entry_bytes
+}
+
+fn Slots.page_count(self) -> Int {
+  // Each pool has at most one page that isn't full.
+  claim (result - group_slots) * pool.least_in_full_page
+    <= filled_count(@cells)
+    <= result * pool.page_items
+
+  var pages = 0
+  for i, arrays in @pools {
+    invariant (pages - i) * pool.least_in_full_page
+      <= stored_count(@pools[..i])
+      <= pages * pool.page_items
+
+    pages += arrays.page_count()
+  }
+
+  pages
 }
 
 pub spec fn cells_of<V: Plain + Equal>(cells: [Entry<V>?], group: Int) -> [Entry<V>?] {
@@ -233,6 +258,14 @@ spec fn without_group<V: Plain + Equal>(cells: [Entry<V>?], group: Int) -> [Entr
 
 spec fn copies<V: Plain + Equal>(pools: [Pool<Entry<V>>], entry: Entry<V>) -> Int {
   pools.sum(each => each.count_of(entry))
+}
+
+pub spec fn filled_count<V: Plain + Equal>(cells: [Entry<V>?]) -> Int {
+  cells.count(cell => cell is not none)
+}
+
+spec fn stored_count<V: Plain + Equal>(pools: [Pool<Entry<V>>]) -> Int {
+  pools.sum(each => each.item_count())
 }
 
 spec fn has_array<V: Plain + Equal>(
@@ -288,6 +321,7 @@ fn release<V: Plain + Equal>(edit groups: List<Group>, edit arrays: Pool<Entry<V
   // Every group still has the array that it had.
   claim groups.size == old groups.size and share_no_block(groups)
   claim arrays.width == old arrays.width
+    and arrays.item_count() == (old arrays).item_count() - arrays.width
   claim every entry: Entry<V> {
     arrays.count_of(entry)
       == (old arrays).count_of(entry) - (old arrays.blocks)[block].count_of(entry)

@@ -1,3 +1,4 @@
+import sim
 import ./helpers { item_bytes }
 
 // There are four groups. The keys have nothing to do with their slots, so the search for a moved
@@ -46,4 +47,11 @@ test "the bit tricks agree with counting one slot at a time" (noise: u64, holes:
       expect filled_run(filled, slot) == (slots[slot..].find(false) else (64 - slot))
     }
   }
+}
+
+test "empty slots ask the heap for the bytes that they report, and 4 KB for the pools" {
+  group_count = each(1, 1000, 65_536)
+  var reported = 0
+  asked = sim.bytes_allocated(() => { reported = Slots.new<Int>(group_count).bytes_spent(16) })
+  expect reported <= asked <= reported + 4096
 }

@@ -17,6 +17,7 @@ pub type Table<V: Plain + Equal> {
   slot_of: ProofOnly<SpecMap<Int, Int>>,
 }
   claim @slots.cells.size > 0 and @size == @contents.size()
+  claim @size == slots.filled_count(@slots.cells)
   // Each key is in one slot, with its value, and the slots hold nothing else.
   claim every key: Int {
     if @contents.has(key) {
@@ -51,15 +52,21 @@ spec fn is_between(from: Int, slot: Int, to: Int) -> Bool {
 
 type Probe<V> = found(slot: Size, value: V) | vacant(slot: Size)
 
+// At most three quarters of the slots are filled, and once it has grown, over three eighths are.
+pub spec fn Table.is_well_sized(self) -> Bool {
+  4 * @size <= 3 * @slots.cells.size
+    and (@slots.cells.size == 64 or 8 * @size > 3 * @slots.cells.size)
+}
+
 pub fn Table.new<V: Plain + Equal>() -> Table<V> {
-  claim result.contents.is_empty()
+  claim result.contents.is_empty() and result.is_well_sized()
 
   Table.with_groups<V>(1)
 }
 
 fn Table.with_groups<V: Plain + Equal>(count: Size) -> Table<V> {
   require count > 0
-  claim result.contents.is_empty()
+  claim result.contents.is_empty() and result.slots.cells.size == count * group_slots
 
   Table {
     slots: Slots.new<V>(count),
@@ -72,7 +79,9 @@ fn Table.with_groups<V: Plain + Equal>(count: Size) -> Table<V> {
 // Replaces a key's value with `change(value)`, and returns that, or none if the key is missing.
 pub fn Table.update(edit self, key: Int, change: fn(V) -> V) -> V? {
   claim if (old @contents).get(key) is some(was) { result == change(was) } else { result is none }
-  claim @contents.get(key) == result and @size == old @size
+  claim @contents.get(key) == result
+    and @size == old @size
+    and @slots.cells.size == old @slots.cells.size
   claim every other: Int {
     other == key or @contents.get(other) == (old @contents).get(other)
   }
@@ -89,6 +98,7 @@ pub fn Table.add(edit self, key: Int, value: V) -> V? {
   claim result == (old @contents).get(key)
   claim @contents.get(key) == (result else value)
   claim @size == old @size + Int(result is none)
+  claim if (old self).is_well_sized() { @is_well_sized() }
   claim every other: Int {
     other == key or @contents.get(other) == (old @contents).get(other)
   }
@@ -216,13 +226,18 @@ fn Table.fill(edit self, slot: Size, entry: Entry<V>) {
 // The old arrays are given back as they're copied, so the entries are never held twice.
 fn Table.grow(edit self) {
   claim every key: Int { @contents.get(key) == (old @contents).get(key) }
-  claim @size == old @size
+  claim @size == old @size and @slots.cells.size == 2 * old @slots.cells.size
 
   spec was = self
   larger = Table.with_groups<V>(2 * @slots.group_count())
   var smaller = replace(edit self, larger).slots
   for index in 0..smaller.group_count() {
-    invariant smaller.cells.size == was.slots.cells.size
+    // The groups that have been copied hold nothing any longer.
+    invariant smaller.cells.size == was.slots.cells.size and every i in 0..index {
+      every cell in cells_of(smaller.cells, i) { cell is none }
+    }
+
+    invariant @slots.cells.size == 2 * was.slots.cells.size
     invariant every i in index..smaller.group_count() {
       cells_of(smaller.cells, i) == cells_of(was.slots.cells, i)
     }
@@ -244,6 +259,7 @@ fn Table.grow(edit self) {
 }
 
 inline fn Table.add_new(edit self, entries: [Entry<V>]) {
+  claim @slots.cells.size == old @slots.cells.size
   claim every entry in entries { @contents.has(entry.key) }
   claim every key: Int {
     @contents.get(key) == (old @contents).get(key)

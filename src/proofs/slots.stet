@@ -136,3 +136,28 @@ proof fn count_after_clearing<V: Plain + Equal>(cells: [Entry<V>?], group: Int, 
   prove cells
     == cells[..group * group_slots] + cells_of(cells, group) + cells[(group + 1) * group_slots..]
 }
+
+proof fn size_after_clearing<V: Plain + Equal>(cells: [Entry<V>?], group: Int) {
+  require 0 <= group < cells.size / group_slots
+  claim filled_count(without_group(cells, group))
+    == filled_count(cells) - packed(cells_of(cells, group)).size
+
+  (before, after) = (cells[..group * group_slots], cells[(group + 1) * group_slots..])
+  prove packed(cells_of(cells, group)).size == filled_count(cells_of(cells, group)) by {
+    size_of_array(cells_of(cells, group))
+  }
+
+  prove filled_count(no_entries<V>(group_slots)) == 0
+  prove cells == before + cells_of(cells, group) + after
+  prove filled_count(cells)
+    == filled_count(before) + filled_count(cells_of(cells, group)) + filled_count(after)
+}
+
+proof fn size_of_array<V: Plain + Equal>(cells: [Entry<V>?]) {
+  claim packed(cells).size == filled_count(cells)
+
+  if cells.size > 0 {
+    size_of_array(cells[..cells.size - 1])
+    packed_around(cells, cells.size - 1)
+  }
+}
