@@ -21,19 +21,12 @@ pub fn SortedKeys.new<V: Plain + Equal>(
 
   var heads = Heap<(Int, Size)>()
   for i in 0..pages.size {
-    invariant pages.size == old pages.size and pages[i..] == (old pages)[i..]
-    invariant every j in 0..i {
-      pages[j].is_empty() or heads.items().count(head => head.1 == j) > 0
-    }
-
     invariant every key: Int {
       copies(key, pages[..i], heads.items())
         == (old pages)[..i].sum(page => page.count(entry => entry.key == key and test(entry.value)))
     }
 
-    spec done = pages[..i]
     if sort_and_pop(edit pages[i], test) is some(least) { heads.push((least, i), has_lower_key) }
-    prove pages[..i + 1] == done + [pages[i]]
   }
 
   SortedKeys { pages, heads }

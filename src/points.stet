@@ -57,7 +57,6 @@ pub fn Points.visit(edit self, numbers: [Int]) -> List<Position?> {
   var stops = List<Position?>()
   stops.reserve(numbers.size)
   for i, number in numbers {
-    invariant stops == numbers[..i].map(each => (old self).position_of(each))
     invariant @has_visited(old self, numbers[..i])
 
     if i % sparse.prefetch_batch == 0 {

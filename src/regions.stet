@@ -101,7 +101,6 @@ fn Bands.add(edit self, region: Size, edges: [Edge]) {
 
   edges_by_band = @by_band(edges)
   for band, nearby in edges_by_band {
-    invariant @south == old @south and @height == old @height and @strips.size == old @strips.size
     invariant every other, _ in edges_by_band { _rest.has(other) or 0 <= other < @strips.size }
     invariant every other, strips in @strips {
       if not _rest.has(other) and edges_by_band.get(other) is some(own) {
@@ -125,7 +124,6 @@ fn Bands.add(edit self, region: Size, edges: [Edge]) {
       new_strip_comes_last((old @strips)[band], @strips[band], region, own, midpoint)
     } else {
       prove not surround(edges, midpoint)
-      prove @strips.get(band) == (old @strips).get(band)
     }
   }
 }

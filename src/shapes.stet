@@ -54,8 +54,6 @@ pub proof fn rectangle_holds_its_inside(
   claim holds([south_west, south_east, north_east, north_west], midpoint)
     == (2 * south_west.latitude <= midpoint.twice_latitude < 2 * north_east.latitude
       and 2 * south_west.longitude <= midpoint.twice_longitude < 2 * north_east.longitude)
-
-  unfold crossings([south_west, south_east, north_east, north_west], 4, midpoint) 5
 }
 
 // A slanting border loses nothing and doubles nothing either. If four corners are cut along a
@@ -68,10 +66,4 @@ pub proof fn halves_share_a_border(
   midpoint: Midpoint,
 ) {
   claim holds([a, b, c, d], midpoint) == (holds([a, b, c], midpoint) != holds([a, c, d], midpoint))
-
-  prove crosses(a, c, midpoint) == crosses(c, a, midpoint)
-
-  unfold crossings([a, b, c, d], 4, midpoint) 5
-  unfold crossings([a, b, c], 3, midpoint) 4
-  unfold crossings([a, c, d], 3, midpoint) 4
 }

@@ -164,10 +164,6 @@ fn Table.into_pages(take self) -> List<List<Entry<V>>> {
     every entry in page { @contents.get(entry.key) == entry.value }
   }
 
-  prove every entry: Entry<V> {
-    @slots.cells.count_of(some(entry)) == Int(@contents.get(entry.key) == entry.value)
-  }
-
   (take @slots).into_pages()
 }
 
@@ -183,7 +179,6 @@ inline fn Table.probe(self, key: Int) -> Probe<V> {
 
   var slot = home_slot(key, @slot_count())
   loop {
-    invariant slot < @slots.cells.size
     invariant every other, passed in @slots.cells {
       if is_between(slots.home(key, @slots.cells.size), other, slot) {
         passed is some(entry) and entry.key != key
@@ -266,13 +261,7 @@ inline fn Table.add_new(edit self, entries: [Entry<V>]) {
       or any entry in entries { entry.key == key and @contents.get(key) == entry.value }
   }
 
-  for i, entry in entries {
-    invariant every j in 0..i { @contents.has(entries[j].key) }
-    invariant every key: Int {
-      @contents.get(key) == (old @contents).get(key)
-        or any added in entries { added.key == key and @contents.get(key) == added.value }
-    }
-
+  for entry in entries {
     :vacant(slot) = @probe(entry.key) else panic("a key was in the table twice")
     @fill(slot, entry)
   }

@@ -138,14 +138,6 @@ fn Survey.add_point(edit self, line_number: Int, point: Point) -> Finding? {
   claim @counts.conflicts == old @counts.conflicts + Int(result is not none)
 
   @given = proof_only(@given + [point])
-  prove every number: Int {
-    first_position(@given, number)
-      == if number == point.number {
-        some(first_position(old @given, number) else point.position)
-      } else {
-        first_position(old @given, number)
-      }
-  }
 
   kept = try @points.add(point.number, point.position)
   @counts.conflicts += 1
@@ -184,7 +176,6 @@ pub fn Survey.add_road(edit self, line_number: Int, road: Road) -> Finding? {
   stops = @points.visit(road.points)
   prove stops == stops_of(@given, road)
   @totals.add_road(@regions, stops)
-  prove every i, number in road.points { (stops[i] is not none) == is_given(@given, number) }
   if stops.all(stop => stop is not none) { return none }
   @counts.broken_roads += 1
   :missing(road.number, missing_points(road, stops))

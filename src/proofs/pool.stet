@@ -16,7 +16,6 @@ proof fn count_in_page<T: Plain + Equal>(pool: Pool<T>, page: Int, count: Int, i
   if count > 0 {
     count_in_page(pool, page, count - 1, item)
     last = first + count - 1
-    prove last / pool.blocks_per_page == page and last % pool.blocks_per_page == count - 1
     prove pool.pages[page][..count * pool.width]
       == pool.pages[page][..(count - 1) * pool.width] + pool.blocks[last]
   }
@@ -34,6 +33,5 @@ proof fn count_in_pages<T: Plain + Equal>(pool: Pool<T>, count: Int, item: T) {
     count_in_pages(pool, count - 1, item)
     on_last = min(pool.blocks_per_page, pool.block_count - (count - 1) * pool.blocks_per_page)
     count_in_page(pool, count - 1, on_last, item)
-    prove pool.pages[count - 1].size == on_last * pool.width
   }
 }

@@ -87,16 +87,6 @@ proof fn band_is_enough(bands: Bands, edges: [Edge], midpoint: Midpoint) {
   claim nearby.count(edge => edge.spans(midpoint)) == edges.count(edge => edge.spans(midpoint))
   claim nearby.count(edge => edge.meets_ray(midpoint))
     == edges.count(edge => edge.meets_ray(midpoint))
-
-  prove every edge in edges {
-    if edge.meets_ray(midpoint) { edge.spans(midpoint) }
-  }
-
-  prove every edge in edges {
-    if edge.spans(midpoint) {
-      bands.band_at(edge.south) <= band <= bands.band_at(edge.north - 1)
-    }
-  }
 }
 
 // From east of a strip, a ray meets none of its edges. From west of it, the ray meets all that span
@@ -104,24 +94,4 @@ proof fn band_is_enough(bands: Bands, edges: [Edge], midpoint: Midpoint) {
 proof fn bounds_change_nothing(strip: Strip, midpoint: Midpoint) {
   require strip.is_bounded(), strip.edges.count(edge => edge.spans(midpoint)) % 2 == 0
   claim strip.is_beside(midpoint) or not surround(strip.edges, midpoint)
-
-  if midpoint.twice_longitude < 2 * strip.west {
-    prove every edge in strip.edges { edge.meets_ray(midpoint) == edge.spans(midpoint) } by {
-      clear_of_edge(edge, midpoint)
-    }
-  } else if midpoint.twice_longitude >= 2 * strip.east {
-    prove every edge in strip.edges { not edge.meets_ray(midpoint) } by {
-      clear_of_edge(edge, midpoint)
-    }
-  }
-}
-
-proof fn clear_of_edge(edge: Edge, midpoint: Midpoint) {
-  claim if midpoint.twice_longitude < 2 * min(edge.south_longitude, edge.north_longitude) {
-    edge.meets_ray(midpoint) == edge.spans(midpoint)
-  }
-
-  claim if midpoint.twice_longitude >= 2 * max(edge.south_longitude, edge.north_longitude) {
-    not edge.meets_ray(midpoint)
-  }
 }

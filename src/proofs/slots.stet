@@ -3,9 +3,7 @@ part of slots
 
 proof fn one_more_bit(filled: u64, slot: Int) {
   require 0 <= slot < group_slots
-  claim bits_below(filled, slot + 1) == bits_below(filled, slot) + Int(has_bit(filled, slot)) by {
-    cases slot
-  }
+  claim bits_below(filled, slot + 1) == bits_below(filled, slot) + Int(has_bit(filled, slot))
 }
 
 // Counting the bits below a slot counts the entries before it.
@@ -16,7 +14,6 @@ proof fn bits_count_entries<V: Plain + Equal>(filled: u64, cells: [Entry<V>?], s
   if slot > 0 {
     bits_count_entries(filled, cells, slot - 1)
     one_more_bit(filled, slot - 1)
-    packed_around(cells[..slot], slot - 1)
   }
 }
 
@@ -27,8 +24,6 @@ proof fn packed_around<V: Plain + Equal>(cells: [Entry<V>?], slot: Int) {
   } else {
     packed(cells) == packed(cells[..slot]) + packed(cells[slot + 1..])
   }
-
-  prove cells == cells[..slot] + [cells[slot]] + cells[slot + 1..]
 }
 
 // A filled slot's entry is found by counting the bits below it.
@@ -86,15 +81,12 @@ proof fn run_in_array<V: Plain + Equal>(filled: u64, cells: [Entry<V>?], slot: I
     bits_find_entry(filled, cells, slot + run - 1)
   } else {
     bits_count_entries(filled, cells, slot)
-    packed_around(cells, slot)
   }
 }
 
 proof fn empty_group<V: Plain + Equal>(cells: [Entry<V>?]) {
   require cells.size == group_slots, every cell in cells { cell is none }
   claim is_bitmap_of(0, cells) and packed(cells) == []
-
-  zero_has_no_bits()
 }
 
 // Writing to a slot changes only its own group.
@@ -120,10 +112,7 @@ pub proof fn packed_has_entries<V: Plain + Equal>(cells: [Entry<V>?]) {
 proof fn count_in_array<V: Plain + Equal>(cells: [Entry<V>?], entry: Entry<V>) {
   claim packed(cells).count_of(entry) == cells.count_of(some(entry))
 
-  if cells.size > 0 {
-    count_in_array(cells[..cells.size - 1], entry)
-    packed_around(cells, cells.size - 1)
-  }
+  if cells.size > 0 { count_in_array(cells[..cells.size - 1], entry) }
 }
 
 proof fn count_after_clearing<V: Plain + Equal>(cells: [Entry<V>?], group: Int, entry: Entry<V>) {
@@ -133,8 +122,6 @@ proof fn count_after_clearing<V: Plain + Equal>(cells: [Entry<V>?], group: Int, 
 
   count_in_array(cells_of(cells, group), entry)
   prove no_entries<V>(group_slots).count_of(some(entry)) == 0
-  prove cells
-    == cells[..group * group_slots] + cells_of(cells, group) + cells[(group + 1) * group_slots..]
 }
 
 proof fn size_after_clearing<V: Plain + Equal>(cells: [Entry<V>?], group: Int) {
@@ -147,8 +134,6 @@ proof fn size_after_clearing<V: Plain + Equal>(cells: [Entry<V>?], group: Int) {
     size_of_array(cells_of(cells, group))
   }
 
-  prove filled_count(no_entries<V>(group_slots)) == 0
-  prove cells == before + cells_of(cells, group) + after
   prove filled_count(cells)
     == filled_count(before) + filled_count(cells_of(cells, group)) + filled_count(after)
 }
@@ -156,8 +141,5 @@ proof fn size_after_clearing<V: Plain + Equal>(cells: [Entry<V>?], group: Int) {
 proof fn size_of_array<V: Plain + Equal>(cells: [Entry<V>?]) {
   claim packed(cells).size == filled_count(cells)
 
-  if cells.size > 0 {
-    size_of_array(cells[..cells.size - 1])
-    packed_around(cells, cells.size - 1)
-  }
+  if cells.size > 0 { size_of_array(cells[..cells.size - 1]) }
 }
