@@ -60,7 +60,7 @@ pub fn Points.visit(edit self, numbers: [Int]) -> List<Position?> {
     invariant @has_visited(old self, numbers[..i])
 
     if i % sparse.prefetch_batch == 0 {
-      @by_number.prefetch_for_get(numbers[i..].first_items(sparse.prefetch_batch))
+      @by_number.prefetch_for_update(numbers[i..].first_items(sparse.prefetch_batch))
     }
 
     stops.push(@visit_one(number))

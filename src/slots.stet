@@ -25,6 +25,7 @@ pub type Slots<V: Plain + Equal> {
 }
   claim @cells.size == @groups.size * group_slots and @pools.size == group_slots
   claim every i, each in @pools { each.width == i + 1 }
+  // Each group has the bitmap and the packed array of its own cells.
   claim every i, group in @groups { is_bitmap_of(group.filled, cells_of(@cells, i)) }
   claim every i, group in @groups { has_array(@pools, group, packed(cells_of(@cells, i))) }
   claim share_no_block(@groups)
@@ -135,6 +136,7 @@ pub fn Slots.fill(edit self, slot: Size, entry: Entry<V>) {
     })
   }
 
+  // For now, both pools have the group's old entries.
   spec array = packed(cells_of(@cells, index))
   prove stored_count(@pools) == stored_count(old @pools) + width + 1
   prove every other: Entry<V> {
@@ -246,68 +248,14 @@ pub spec fn cells_of<V: Plain + Equal>(cells: [Entry<V>?], group: Int) -> [Entry
   cells[group * group_slots..(group + 1) * group_slots]
 }
 
-spec fn no_entries<V: Plain + Equal>(count: Int) -> [Entry<V>?] {
-  range_list(0, count).map(_ => none)
-}
-
-spec fn without_group<V: Plain + Equal>(cells: [Entry<V>?], group: Int) -> [Entry<V>?] {
-  require 0 <= group < cells.size / group_slots
-
-  cells[..group * group_slots] + no_entries<V>(group_slots) + cells[(group + 1) * group_slots..]
-}
-
-spec fn copies<V: Plain + Equal>(pools: [Pool<Entry<V>>], entry: Entry<V>) -> Int {
-  pools.sum(each => each.count_of(entry))
-}
-
 pub spec fn filled_count<V: Plain + Equal>(cells: [Entry<V>?]) -> Int {
   cells.count(cell => cell is not none)
-}
-
-spec fn stored_count<V: Plain + Equal>(pools: [Pool<Entry<V>>]) -> Int {
-  pools.sum(each => each.item_count())
-}
-
-spec fn has_array<V: Plain + Equal>(
-  pools: [Pool<Entry<V>>],
-  group: Group,
-  array: [Entry<V>],
-) -> Bool {
-  array.size == group.size()
-    and (array.size == 0
-      or (array.size <= pools.size
-        and group.block < pools[array.size - 1].block_count
-        and pools[array.size - 1].blocks[group.block] == array))
-}
-
-spec fn Group.owns(self, width: Int, block: Int) -> Bool {
-  width > 0 and @size() == width and @block == block
-}
-
-spec fn share_no_block(groups: [Group]) -> Bool {
-  every i, group in groups {
-    every j, other in groups { i == j or not other.owns(group.size(), group.block) }
-  }
 }
 
 // The entries of the filled slots, in order.
 pub spec fn packed<V: Plain + Equal>(cells: [Entry<V>?]) -> [Entry<V>] {
   opaque
   cells.filter_map(cell => cell)
-}
-
-spec fn is_bitmap_of<V: Plain + Equal>(filled: u64, cells: [Entry<V>?]) -> Bool {
-  opaque
-  cells.size == group_slots
-    and every slot, cell in cells { has_bit(filled, slot) == (cell is not none) }
-}
-
-spec fn bits_below(filled: u64, slot: Int) -> Int {
-  if 0 <= slot < group_slots {
-    (filled & u64((1 << slot) - 1)).count_ones()
-  } else {
-    filled.count_ones()
-  }
 }
 
 // Gives back a block that no group has any longer.

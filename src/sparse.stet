@@ -120,8 +120,8 @@ pub fn Table.prefetch_for_add(self, keys: [Int]) {
   })
 }
 
-// `get` only reads the part of the array near the key's home.
-pub fn Table.prefetch_for_get(self, keys: [Int]) {
+// `update` only reads the part of the array near the key's home.
+pub fn Table.prefetch_for_update(self, keys: [Int]) {
   @slots.prefetch(keys, (entries, home) => {
     entries.prefetch(home)
     entries.prefetch(home + entries_per_cache_line - 1)

@@ -1,5 +1,59 @@
-// Lemmas about bitmaps and packed arrays.
+// Terms and lemmas about bitmaps and packed arrays.
 part of slots
+
+spec fn no_entries<V: Plain + Equal>(count: Int) -> [Entry<V>?] {
+  range_list(0, count).map(_ => none)
+}
+
+spec fn without_group<V: Plain + Equal>(cells: [Entry<V>?], group: Int) -> [Entry<V>?] {
+  require 0 <= group < cells.size / group_slots
+
+  cells[..group * group_slots] + no_entries<V>(group_slots) + cells[(group + 1) * group_slots..]
+}
+
+spec fn copies<V: Plain + Equal>(pools: [Pool<Entry<V>>], entry: Entry<V>) -> Int {
+  pools.sum(each => each.count_of(entry))
+}
+
+spec fn stored_count<V: Plain + Equal>(pools: [Pool<Entry<V>>]) -> Int {
+  pools.sum(each => each.item_count())
+}
+
+spec fn has_array<V: Plain + Equal>(
+  pools: [Pool<Entry<V>>],
+  group: Group,
+  array: [Entry<V>],
+) -> Bool {
+  array.size == group.size()
+    and (array.size == 0
+      or (array.size <= pools.size
+        and group.block < pools[array.size - 1].block_count
+        and pools[array.size - 1].blocks[group.block] == array))
+}
+
+spec fn Group.owns(self, width: Int, block: Int) -> Bool {
+  width > 0 and @size() == width and @block == block
+}
+
+spec fn share_no_block(groups: [Group]) -> Bool {
+  every i, group in groups {
+    every j, other in groups { i == j or not other.owns(group.size(), group.block) }
+  }
+}
+
+spec fn is_bitmap_of<V: Plain + Equal>(filled: u64, cells: [Entry<V>?]) -> Bool {
+  opaque
+  cells.size == group_slots
+    and every slot, cell in cells { has_bit(filled, slot) == (cell is not none) }
+}
+
+spec fn bits_below(filled: u64, slot: Int) -> Int {
+  if 0 <= slot < group_slots {
+    (filled & u64((1 << slot) - 1)).count_ones()
+  } else {
+    filled.count_ones()
+  }
+}
 
 proof fn one_more_bit(filled: u64, slot: Int) {
   require 0 <= slot < group_slots
