@@ -75,6 +75,8 @@ fn run(options: Options, flag: fn(Finding) fails io.Error) -> Summary {
 }
 
 fn list_finding(finding: Finding, options: Options, print: fn([u8]) fails io.Error) {
+  claim options.summary or report.finding_line(finding) called
+
   if not options.summary { print(report.finding_line(finding)) }
 }
 

@@ -60,6 +60,7 @@ pub type Survey {
     is_total(total, @regions, region, @given, @roads)
   }
   claim @totals.by_region.sum(total => total.segments) == whole_segments(@given, @roads)
+  claim every method { identical(@regions, old @regions) }
 
 spec fn first_position(given: [Point], number: Int) -> Position? {
   given[try given.find_where(point => point.number == number)].position
