@@ -40,7 +40,7 @@ Outlines with the same name are one region, and where outlines overlap the first
 The exit code is 0 if the report is complete, even if it lists faults. A line that can't be understood stops the run with 1, and a bad option, a file that can't be read or output that can't be written with 2.
 
 ## Memory
-The hash table (src/sparse.stet) has groups of 64 slots. Each has a bitmap and a packed array of just its filled entries, so an empty slot costs two bits and a point 16 bytes. Arrays of the same length are kept side by side in a pool (src/pool.stet), so growing them leaves no holes. The table never holds its entries twice, even while it doubles or lists the unused points in order.
+The hash table (src/sparse.stet) has groups of 64 slots (src/slots.stet). Each has a bitmap and a packed array of just its filled entries, so an empty slot costs two bits and a point 16 bytes. Arrays of the same length are kept side by side in a pool (src/pool.stet), so growing them leaves no holes. The table never holds its entries twice, even while it doubles or lists the unused points in order.
 
 | Points | Reported bytes per point | The whole process's peak, with points alone | Peak and time with roads and regions |
 |-:|-:|-:|-:|
@@ -48,18 +48,29 @@ The hash table (src/sparse.stet) has groups of 64 slots. Each has a bitmap and a
 | 12.6 million, just after a doubling | 16.9 | 227 MB | 256 MB, 10 s |
 | 70 million | 16.7 | 1,189 MB | 1,292 MB, 58 s |
 
-Those maps had about one road for every 14 points, and 400 regions of 2,000 corners. The reported bytes are the table's groups and pages at the end of the run. They leave out the regions and the line that's being read.
+Those maps had about one road for every 14 points, and 400 regions of 2,000 corners. The reported bytes are the table's groups and pages at the end of the run. They leave out the regions, the line that's being read, and the pools' own lists, which take about 4 KB, and a few dozen bytes for each 16 KB page that a pool had at its largest.
 
 ## What's proved
-- Given the positions of a road's points, each segment with both of its ends is counted exactly once, and nothing is measured across a missing point. Its length goes to the region that was found for its midpoint, and to no other.
-- A midpoint is halfway between its ends in latitude and in longitude, the short way around.
-- Packing a position into an entry, and marking it as used, don't change it.
+The proofs start from the parsed lines, and stop at the findings and totals, before those are put into words. They're about runs that finish. "A road" here leaves out a line that's skipped because its road's number came before.
+
+- **Points.** No point is lost, made up or mixed up with another, when an array moves, when the table doubles, or however the numbers collide. Each keeps the first coordinates that it was given, and the count of points is the count of different numbers.
+- **Conflicts.** A line is flagged exactly when it disagrees with the first line that has its number.
+- **Repeats.** A road's line is skipped and flagged exactly when its number came before.
+- **Missing points.** A road is reported exactly when it names a point that wasn't given, along with all such points and no others.
+- **Unused points.** Each point that no road names is reported once, and no other is.
+- **Segments.** Wherever two numbers are side by side in a road and both were given, that segment is counted exactly once, between their first coordinates. Nothing is measured across a missing point, and the regions add up to the total.
+- **Regions.** A segment goes to the first outline that holds its midpoint, or else to `(outside)`. src/shapes.stet defines "holds" by a ray that's tried on every side, and shares no code with the lookup. By that definition a rectangle holds just its inside and its southern and western borders, and the two halves of a four-cornered outline share out what it held.
+- **Midpoints.** A midpoint is halfway between its ends in latitude and in longitude, the short way around.
+- **Memory.** The table's pages hold each point once, and nothing else. The bytes that are reported for points are at least 16 a point plus two bits a slot, and at most 17.75 a point plus about 1 MB.
+
+Start with the claims in src/survey.stet. `stet prove --list-claims` lists them all.
 
 ## What's only tested
-- The hash table and its pools, against a Map and a list of lists, including keys that all collide. That covers looking points up, and keeping the first of two positions.
-- Finding a midpoint's region, against a plain version, including on borders and corners.
-- Distances, against known ones and a second formula.
-- Reading the files, and the report's findings and totals, against a model, on damaged input, and on a map of three million points.
-- The count of bytes. It was also compared by hand with the process's peak, above.
+- Reading and parsing the files, line numbers, the counts of roads and faults, and the report's wording and order, against a model, on damaged input, and on a map of three million points.
+- Distances, against known ones and a second formula. The claims about totals use the same distances as the code.
+- That the table's searches end, and that no valid map makes the program panic, including with keys that all collide.
+- That the reported bytes are real. The sizes of an entry, a group and a page are tested against what the heap is asked for, and a whole table against a walk of all that it holds. Another test checks that listing the unused points doesn't copy the table.
 
-Indexes and sums that the compiler doesn't prove safe are checked at run time.
+The whole process's peak, including during a doubling, is only measured by hand, as above.
+
+Indexes and sums that the compiler doesn't prove safe are checked at run time, and so is that a doubling meets no key twice.
