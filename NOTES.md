@@ -19,3 +19,4 @@
 - A midpoint is the average of the two latitudes and of the two longitudes, taken the short way around the globe.
 - A midpoint exactly on a border belongs to the region east of it, or north of it if the border runs east to west.
 - Each segment is rounded to a millimetre before it's added, so the regions add up to the total exactly.
+- A run that stops at a line that it can't understand has listed the conflicts, repeats and missing points before that line, but no unused points or totals.

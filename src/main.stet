@@ -60,7 +60,10 @@ fn run(options: Options, flag: fn(Finding) fails io.Error) -> Summary {
       survey.add_points(batch, flag)
       batch.clear()
     }
-  })
+  }) catch BadLine(bad) {
+    survey.add_points(batch, flag)  // The lines before it may have conflicts.
+    fail bad
+  }
 
   survey.add_points(batch, flag)
 

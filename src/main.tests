@@ -181,3 +181,14 @@ test "a conflict is found wherever it falls in a batch" with scenarios {
     expect output[3] == "(outside) {count - 1} 0.000"
   })
 }
+
+test "a conflict before a bad line is flagged, wherever the batch ends" with scenarios {
+  between = each(0, 29, 30, 40)
+  points = "1 0 0\n1 0 1\n" + "2 0 0\n".repeat(between) + "x\n"
+  with_tool(() => {
+    result = run_on(points)
+    expect result.exit_code == 1
+    expect result.stdout
+      == "conflict: point 1 stays at 0.0000000 0.0000000, but line 2 has 0.0000000 1.0000000\n"
+  })
+}
