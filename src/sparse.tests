@@ -71,3 +71,37 @@ test "a table of many pages loses nothing, and spends little beyond its entries"
   expect 16 * table.size + table.slot_count() / 4 <= table.bytes_spent(16) <= 26 * table.size
   expect_drains(table, model)
 }
+
+// Any few that are side by side here are as close to colliding as the keys can be.
+fn Table.keys_by_slot(self) -> List<Int> {
+  List
+    .filled_by(@slots.group_count(), i => @slots.group_entries(i).map(entry => entry.key))
+    .flatten()
+}
+
+// A search can take a step for each slot in a run.
+fn Table.longest_run(self) -> Int {
+  var longest = 0, run = 0
+  for slot in 0..@slot_count() {
+    run = if @slots.run_from(slot).is_empty() { 0 } else { run + 1 }
+    longest = max(longest, run)
+  }
+
+  longest
+}
+
+// Whoever makes a map can run the program too, and see where it puts any numbers that they like.
+test "keys that crowd one table don't crowd the next" (
+  first: Int,
+  stride: u32,
+  shift: u8,
+  at: u16,
+) {
+  var studied = Table.new<Int>(), table = Table.new<Int>()
+  step = (2 * Int(stride) + 1) <<% (Int(shift) % 52)
+  for i in 0..4096 { _ = studied.add(first +% i *% step, 0) }
+  for key in studied.keys_by_slot()[Int(at) % 3072..][..1024] { _ = table.add(key, 0) }
+
+  // Half of the slots are filled, so a run this long comes by chance less than once in 10^15 tries.
+  expect table.size == 1024 and table.longest_run() < 256
+}
