@@ -13,6 +13,7 @@
 4. Each segment counts toward exactly one region, the one that holds its midpoint.
 5. A point is reported as unused exactly when no road names it.
 6. An empty slot costs only a few bits, and the bytes that are reported are the bytes that are spent.
+7. No choice or order of point and road numbers makes a run slow.
 
 ## Other rules
 - Coordinates are rounded to seven decimal places, about a centimetre. Two lines conflict only if they differ after that.

@@ -42,6 +42,8 @@ The exit code is 0 if the report is complete, even if it lists faults. A line th
 ## Memory
 The hash table (src/sparse.stet) has groups of 64 slots (src/slots.stet). Each has a bitmap and a packed array of just its filled entries, so an empty slot costs two bits and a point 16 bytes. Arrays of the same length are kept side by side in a pool (src/pool.stet), so growing them leaves no holes. The table never holds its entries twice, even while it doubles or lists the unused points in order.
 
+The hash has a random seed, so nobody can slow a run down by picking numbers that collide. That makes the reported bytes vary a little from run to run, by about 1% at a million points. Nothing else in the report does.
+
 | Points | Reported bytes per point | The whole process's peak, with points alone | Peak and time with roads and regions |
 |-:|-:|-:|-:|
 | 1 million | 17.3 | 18 MB | 48 MB, 0.8 s |
@@ -69,6 +71,7 @@ Start with the claims in src/survey.stet. `stet prove --list-claims` lists them 
 - Reading and parsing the files, line numbers, the counts of roads and faults, and the report's wording and order, against a model, on damaged input, and on a map of three million points.
 - Distances, against known ones and a second formula. The claims about totals use the same distances as the code.
 - That the table's searches end, and that no valid map makes the program panic, including with keys that all collide.
+- That numbers which crowd together in one run don't in the next.
 - That the reported bytes are real. The sizes of an entry, a group and a page are tested against what the heap is asked for, and a whole table against a walk of all that it holds. Another test checks that listing the unused points doesn't copy the table.
 
 The whole process's peak, including during a doubling, is only measured by hand, as above.

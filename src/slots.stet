@@ -3,6 +3,8 @@
 // The slots are divided into groups of 64. A group has a bitmap of the slots that are filled, and a
 // packed array of just those slots' entries, in order. So a slot's entry is found by counting the
 // bits below it, and an empty slot costs only its share of a 16-byte Group, which is two bits.
+import arrays
+import siphash
 import ./pool { Pool }
 
 part proofs/slots
@@ -12,6 +14,10 @@ const group_bytes = 16
 
 pub data Entry<V> { key: Int, value: V }
 
+// It decides which keys collide. Someone who knew it could pick numbers that all do, and then each
+// search would pass all of them.
+pub type Seed { bytes: [u8; 16] }
+
 // The packed array is block number `block` of the pool whose width is the number of filled slots.
 // An empty group has no array.
 type Group { filled: u64 = 0, block: Size = 0 }
@@ -19,6 +25,7 @@ type Group { filled: u64 = 0, block: Size = 0 }
 // pools[n - 1] has the arrays that hold n entries. `cells` is the plain list that the slots stand
 // for, with an item for each.
 pub type Slots<V: Plain + Equal> {
+  pub readonly seed: Seed,
   groups: List<Group>,
   pools: List<Pool<Entry<V>>>,
   pub readonly cells: ProofOnly<List<Entry<V>?>>,
@@ -33,7 +40,11 @@ pub type Slots<V: Plain + Equal> {
   claim every entry: Entry<V> { copies(@pools, entry) == @cells.count_of(some(entry)) }
   claim stored_count(@pools) == filled_count(@cells)
 
-pub fn Slots.new<V: Plain + Equal>(group_count: Size) -> Slots<V> {
+pub fn Seed.random() -> Seed {
+  Seed { bytes: arrays.map([0; 16], _ => u8(Random.below(256))) }
+}
+
+pub fn Slots.new<V: Plain + Equal>(group_count: Size, seed: Seed) -> Slots<V> {
   claim result.cells.size == group_count * group_slots
   claim every cell in result.cells { cell is none }
 
@@ -45,6 +56,7 @@ pub fn Slots.new<V: Plain + Equal>(group_count: Size) -> Slots<V> {
   }
 
   Slots {
+    seed,
     groups: List.filled(group_count, Group {}),
     pools: List.filled_by(group_slots, i => Pool.new<Entry<V>>(i + 1)),
     cells: proof_only(cells),
@@ -57,15 +69,15 @@ pub inline fn Slots.count(self) -> Int { @groups.size * group_slots }
 
 // The slot where the search for a key starts. The hash's top bits choose it, so that a table that
 // grows goes through both its old slots and its new ones in order.
-pub inline fn home_slot(key: Int, slot_count: Int) -> Size {
-  claim result == home(key, slot_count) and (result < slot_count or slot_count == 0)
+pub inline fn home_slot(seed: Seed, key: Int, slot_count: Int) -> Size {
+  claim result == home(seed, key, slot_count) and (result < slot_count or slot_count == 0)
 
-  Size(hash(key).mul_high(u64(slot_count)))
+  Size(hash(seed, key).mul_high(u64(slot_count)))
 }
 
-pub spec fn home(key: Int, slot_count: Int) -> Int {
+pub spec fn home(seed: Seed, key: Int, slot_count: Int) -> Int {
   opaque
-  Int(hash(key)) * slot_count / (1 << 64)
+  Int(hash(seed, key)) * slot_count / (1 << 64)
 }
 
 // Returns the entries of the slots that are filled in a row, from this one to at most the end of
@@ -151,7 +163,7 @@ pub fn Slots.fill(edit self, slot: Size, entry: Entry<V>) {
 
   spec with_both = @pools
   prove @pools[width - 1].blocks[group.block] == array
-  release(edit @groups, edit @pools[width - 1], group.block)
+  release(@seed, edit @groups, edit @pools[width - 1], group.block)
   prove stored_count(@pools) == stored_count(with_both) - width
   prove every other: Entry<V> {
     copies(@pools, other) == copies(with_both, other) - array.count_of(other)
@@ -185,16 +197,19 @@ pub fn Slots.clear_group(edit self, index: Size) {
   }
 
   if group.filled != 0 {
-    release(edit @groups, edit @pools[group.size() - 1], group.block)
+    release(@seed, edit @groups, edit @pools[group.size() - 1], group.block)
   }
 }
 
 // Starts the reads of each key's group, and then calls `fetch` with each one's array and the
 // position of its home there.
 pub inline fn Slots.prefetch(self, keys: [Int], fetch: fn([Entry<V>], Int)) {
-  for key in keys { @groups.prefetch(home_slot(key, @count()) / group_slots) }
   for key in keys {
-    slot = home_slot(key, @count())
+    @groups.prefetch(home_slot(@seed, key, @count()) / group_slots)
+  }
+
+  for key in keys {
+    slot = home_slot(@seed, key, @count())
     index = slot / group_slots
     fetch(@group_entries(index), filled_below(@groups[index].filled, slot % group_slots))
   }
@@ -259,7 +274,12 @@ pub spec fn packed<V: Plain + Equal>(cells: [Entry<V>?]) -> [Entry<V>] {
 }
 
 // Gives back a block that no group has any longer.
-fn release<V: Plain + Equal>(edit groups: List<Group>, edit arrays: Pool<Entry<V>>, block: Size) {
+fn release<V: Plain + Equal>(
+  seed: Seed,
+  edit groups: List<Group>,
+  edit arrays: Pool<Entry<V>>,
+  block: Size,
+) {
   proved require share_no_block(groups)
   proved require every group in groups { not group.owns(arrays.width, block) }
   proved require every group in groups {
@@ -292,7 +312,7 @@ fn release<V: Plain + Equal>(edit groups: List<Group>, edit arrays: Pool<Entry<V
 
   // Another group's array has moved into the hole. Storing each array's owner would take memory, so
   // it's found from one of its keys, which probing put in its home group or soon after.
-  var owner = home_slot(arrays.block(block)[0].key, groups.size * group_slots) / group_slots
+  var owner = home_slot(seed, arrays.block(block)[0].key, groups.size * group_slots) / group_slots
   while groups[owner].block != moved or groups[owner].size() != arrays.width {
     owner = (owner + 1) % groups.size
   }
@@ -330,10 +350,4 @@ inline fn filled_run(filled: u64, slot: Int) -> Int {
   (~(filled >> slot)).trailing_zeros()
 }
 
-// SplitMix64's finalizer. Point numbers come in runs and strides, which this scatters evenly.
-inline fn hash(key: Int) -> u64 {
-  var bits = u64.wrap(key)
-  bits = (bits ^ (bits >> 30)) *% 0xbf58_476d_1ce4_e5b9
-  bits = (bits ^ (bits >> 27)) *% 0x94d0_49bb_1331_11eb
-  bits ^ (bits >> 31)
-}
+fn hash(seed: Seed, key: Int) -> u64 { siphash.siphash13(seed.bytes, u64.wrap(key), []) }

@@ -1,4 +1,5 @@
 import sim
+import splitmix
 import ./helpers { item_bytes }
 
 // There are four groups. The keys have nothing to do with their slots, so the search for a moved
@@ -6,7 +7,7 @@ import ./helpers { item_bytes }
 type Step = write(first: u8, count: u8, stride: u8) | clear(slot: u8)
 
 test "the slots hold the same entries as a plain list" (steps: List<Step>) {
-  var slots = Slots.new<Int>(4), model = List<Entry<Int>?>(), next = 0
+  var slots = Slots.new<Int>(4, Seed.random()), model = List<Entry<Int>?>(), next = 0
   model.grow_to(256, none)
   for step in steps {
     match step {
@@ -35,12 +36,12 @@ test "the slots hold the same entries as a plain list" (steps: List<Step>) {
 
 test "an empty slot costs two bits" {
   expect item_bytes(Group {}) == group_bytes
-  slots = Slots.new<Int>(1024)
+  slots = Slots.new<Int>(1024, Seed.random())
   expect slots.bytes_spent(16) * 8 == 2 * slots.count()
 }
 
 test "the bit tricks agree with counting one slot at a time" (noise: u64, holes: u64) {
-  for filled in [noise, ~holes, noise | hash(Int.wrap(holes))] {
+  for filled in [noise, ~holes, noise | splitmix.mix(holes)] {
     slots = List.filled_by(64, slot => (filled >> slot) & 1 == 1)
     for slot in 0..64 {
       expect filled_below(filled, slot) == slots[..slot].count(is_filled => is_filled)
@@ -51,7 +52,9 @@ test "the bit tricks agree with counting one slot at a time" (noise: u64, holes:
 
 test "empty slots ask the heap for the bytes that they report, and 4 KB for the pools" {
   group_count = each(1, 1000, 65_536)
+  seed = Seed.random()
   var reported = 0
-  asked = sim.bytes_allocated(() => { reported = Slots.new<Int>(group_count).bytes_spent(16) })
+  asked =
+    sim.bytes_allocated(() => { reported = Slots.new<Int>(group_count, seed).bytes_spent(16) })
   expect reported <= asked <= reported + 4096
 }

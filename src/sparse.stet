@@ -1,6 +1,6 @@
 // A sparse hash table with Int keys and linear probing. An empty slot costs two bits.
 import ./merge { SortedKeys }
-import ./slots { Entry, Slots, cells_of, group_slots, home_slot }
+import ./slots { Entry, Seed, Slots, cells_of, group_slots, home_slot }
 
 // The table doubles when three quarters of its slots are filled.
 const max_entries_per_group = 48
@@ -32,12 +32,12 @@ pub type Table<V: Plain + Equal> {
     }
   }
   // A search meets no empty slot on its way to a key.
-  claim has_no_gaps(@slots.cells)
+  claim has_no_gaps(@slots.seed, @slots.cells)
 
-spec fn has_no_gaps<V: Plain + Equal>(cells: [Entry<V>?]) -> Bool {
+spec fn has_no_gaps<V: Plain + Equal>(seed: Seed, cells: [Entry<V>?]) -> Bool {
   every slot, cell in cells {
     every other, passed in cells {
-      if cell is some(entry) and is_between(slots.home(entry.key, cells.size), other, slot) {
+      if cell is some(entry) and is_between(slots.home(seed, entry.key, cells.size), other, slot) {
         passed is not none
       }
     }
@@ -61,15 +61,15 @@ pub spec fn Table.is_well_sized(self) -> Bool {
 pub fn Table.new<V: Plain + Equal>() -> Table<V> {
   claim result.contents.is_empty() and result.is_well_sized()
 
-  Table.with_groups<V>(1)
+  Table.with_groups<V>(1, Seed.random())
 }
 
-fn Table.with_groups<V: Plain + Equal>(count: Size) -> Table<V> {
+fn Table.with_groups<V: Plain + Equal>(count: Size, seed: Seed) -> Table<V> {
   require count > 0
   claim result.contents.is_empty() and result.slots.cells.size == count * group_slots
 
   Table {
-    slots: Slots.new<V>(count),
+    slots: Slots.new<V>(count, seed),
     size: 0,
     contents: proof_only(SpecMap()),
     slot_of: proof_only(SpecMap()),
@@ -177,10 +177,10 @@ inline fn Table.probe(self, key: Int) -> Probe<V> {
     :vacant(slot) => @is_place_for(key, slot)
   }
 
-  var slot = home_slot(key, @slot_count())
+  var slot = home_slot(@slots.seed, key, @slot_count())
   loop {
     invariant every other, passed in @slots.cells {
-      if is_between(slots.home(key, @slots.cells.size), other, slot) {
+      if is_between(slots.home(@slots.seed, key, @slots.cells.size), other, slot) {
         passed is some(entry) and entry.key != key
       }
     }
@@ -203,7 +203,9 @@ spec fn Table.is_place_for(self, key: Int, slot: Int) -> Bool {
     and 0 <= slot < @slots.cells.size
     and @slots.cells[slot] is none
     and every other, passed in @slots.cells {
-      if is_between(slots.home(key, @slots.cells.size), other, slot) { passed is not none }
+      if is_between(slots.home(@slots.seed, key, @slots.cells.size), other, slot) {
+        passed is not none
+      }
     }
 }
 
@@ -224,7 +226,7 @@ fn Table.grow(edit self) {
   claim @size == old @size and @slots.cells.size == 2 * old @slots.cells.size
 
   spec was = self
-  larger = Table.with_groups<V>(2 * @slots.group_count())
+  larger = Table.with_groups<V>(2 * @slots.group_count(), @slots.seed)
   var smaller = replace(edit self, larger).slots
   for index in 0..smaller.group_count() {
     // The groups that have been copied hold nothing any longer.

@@ -47,7 +47,9 @@ test "the table agrees with a Map that keeps each key's first value" (steps: Lis
 test "keys that all want the last slots fill whole groups, and wrap around to the first" {
   var table = Table.new<Int>(), model = Map<Int, Int>()
   for key in 0..60_000 {
-    if home_slot(key, 128) == 127 { add_to_both(edit table, edit model, key, -key) }
+    if home_slot(table.slots.seed, key, 128) == 127 {
+      add_to_both(edit table, edit model, key, -key)
+    }
   }
 
   expect table.slots.group_entries(0).size == 64 and table.slots.group_entries(1).size == 64
