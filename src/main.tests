@@ -192,3 +192,12 @@ test "a conflict before a bad line is flagged, wherever the batch ends" with sce
       == "conflict: point 1 stays at 0.0000000 0.0000000, but line 2 has 0.0000000 1.0000000\n"
   })
 }
+
+test "a carriage return doesn't join two roads into one" with scenarios {
+  with_tool(() => {
+    expect run_on("1 0 0\n2 0 1\n3 0 50\n4 0 51\n", roads: "1 1 2\r2 3 4\r") == CommandResult {
+      exit_code: 1,
+      stderr: "roadtotals: roads:1: expected a line feed after the carriage return\n",
+    }
+  })
+}
