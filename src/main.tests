@@ -201,3 +201,36 @@ test "a carriage return doesn't join two roads into one" with scenarios {
     }
   })
 }
+
+table LineEnd | text: Str {
+  lf          | "\n"
+  cr_lf       | "\r\n"
+  cr_cr_lf    | "\r\r\n"
+  lf_cr       | "\n\r"
+  cr          | "\r"
+}
+
+test "lines may end in any way that has an LF, and are refused if they don't" (
+  ends: (LineEnd, List<LineEnd>),
+  has_heading: Bool,
+) with scenarios {
+  cycle = [ends.0] + ends.1
+  var files: List<Text> = [sample_points, sample_roads, sample_regions]
+  which = each(0..3)
+  var rows: List<Text> = if has_heading { ["# heading"] } else { [] }
+  for line in files[which].lines() {
+    if not lines.is_blank_or_comment(line) { rows.push(line) }
+  }
+
+  with_tool(() => {
+    files[which] = rows.join("\n")
+    expected = run_on(files[0], files[1], files[2])
+    files[which] = List.filled_by(rows.size, i => rows[i] + cycle[i % cycle.size].text).join("")
+    result = run_on(files[0], files[1], files[2])
+    if cycle.first_items(rows.size - 1).has(:cr) {
+      expect result.exit_code == 1 and not result.stdout.contains("(total)")
+    } else {
+      expect result == expected
+    }
+  })
+}
