@@ -33,7 +33,7 @@ Rebuilds mapped roads from numbered points, and adds up their length by region. 
 | Roads | `NUMBER POINT POINT...` |
 | Regions | `NAME: LATITUDE LONGITUDE, LATITUDE LONGITUDE, ...`, an outline of three or more corners |
 
-A number is any signed 64-bit integer, and points and roads may come in any order. Blank lines and lines that begin with `#` are skipped. Each file is read once, so it can be a pipe.
+A number is any signed 64-bit integer, and points and roads may come in any order. Blank lines and lines that begin with `#` are skipped. Lines end in LF or CR LF, and a file that parts them by CR alone is refused. Each file is read once, so it can be a pipe.
 
 Outlines with the same name are one region, and where outlines overlap the first wins. To cut a hole, put an outline named `(outside)` first. Edges are straight on a flat map from -180 to 180, so draw a region that crosses the 180th meridian as two outlines.
 

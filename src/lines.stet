@@ -3,6 +3,7 @@ import ./earth { Position }
 import ./shapes { Outline }
 
 pub table Problem | message: LogLine {
+  bad_line_end    | "expected a line feed after the carriage return"
   bad_point       | "expected a point's number, latitude and longitude"
   bad_road        | "expected a road's number, and then the numbers of its points"
   bad_outline     | "expected a name, a colon, and three or more corners with commas between them"
@@ -14,6 +15,11 @@ pub table Problem | message: LogLine {
 pub data Point { number: Int, position: Position }
 
 pub data Road { number: Int, points: List<Int> }
+
+// Where CR alone ends the lines, they all come as one, which could pass for a road or a comment.
+pub fn check_is_one_line(line: [u8]) {
+  if line.trim().has('\r') { fail Problem.bad_line_end }
+}
 
 pub fn is_blank_or_comment(line: [u8]) -> Bool { line.trim_start().first() is none | some('#') }
 

@@ -30,6 +30,7 @@ fn each_line(file: cli.File, handle: fn(Int, [u8]) fails lines.Problem | io.Erro
   var line_number = 0
   io.reader(file.path()).each_line(line => {
     line_number += 1
+    lines.check_is_one_line(line)
     if not lines.is_blank_or_comment(line) { handle(line_number, line) }
   }) catch lines.Problem(problem) {
     fail BadLine { file: file.text(), line_number, problem }
