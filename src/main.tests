@@ -234,3 +234,22 @@ test "lines may end in any way that has an LF, and are refused if they don't" (
     }
   })
 }
+
+// The second outline holds the only segment.
+fn run_with_names(first: Str, second: Str) -> CommandResult {
+  run_on("1 0 0\n2 0 1\n", "7 1 2\n", "{first}: 5 5, 5 6, 6 6\n{second}: -1 0, -1 2, 2 0\n")
+}
+
+test "a name is one region, however an editor has encoded it" with scenarios {
+  name = each("K\u{f6}ln", "(outside)")
+  spelling = each(
+    name.replace("\u{f6}", "o\u{308}"),
+    "{name}\u{a0}",
+    "\u{3000}{name}",
+    "\u{feff}{name}",
+    "{name}\u{200e} ",
+  )
+  with_tool(() => {
+    expect run_with_names(name, spelling) == run_with_names(name, name)
+  })
+}
