@@ -17,6 +17,7 @@
 
 ## Other rules
 - Coordinates are rounded to seven decimal places, about a centimetre. Two lines conflict only if they differ after that.
+- Regions' names are compared without any spaces or invisible marks at their ends, and however their accents are encoded. Case counts.
 - A midpoint is the average of the two latitudes and of the two longitudes, taken the short way around the globe.
 - A midpoint exactly on a border belongs to the region east of it, or north of it if the border runs east to west.
 - Each segment is rounded to a millimetre before it's added, so the regions add up to the total exactly.

@@ -1,4 +1,5 @@
 // The lines of the input files. Each is a row of words with spaces or tabs between them.
+import unicode
 import ./earth { Position }
 import ./shapes { Outline }
 
@@ -44,7 +45,7 @@ pub fn parse_road(line: [u8]) -> Road {
 // Reads a line such as "Old Town: 52.5 13.3, 52.5 13.5, 52.6 13.4".
 pub fn parse_outline(line: [u8]) -> Outline {
   (label, some(rest)) = line.cut_last(':') else fail Problem.bad_outline
-  name = label.trim().utf8() else fail Problem.bad_name
+  name = parse_name(label)
   corners = rest.split(',').map(corner => {
     [latitude, longitude] = corner.words().list() else fail Problem.bad_outline
     parse_position(latitude, longitude)
@@ -52,6 +53,12 @@ pub fn parse_outline(line: [u8]) -> Outline {
 
   if name.is_empty() or corners.size < 3 { fail Problem.bad_outline }
   Outline { name, corners }
+}
+
+// Outlines are grouped by name, so what can't be seen mustn't tell two names apart.
+fn parse_name(label: [u8]) -> Text {
+  typed = label.utf8() else fail Problem.bad_name
+  unicode.nfc(unicode.trim_where(typed, c => c.is_space() or unicode.is_default_ignorable(c)))
 }
 
 fn parse_number(word: [u8]) -> Int { word.to_int() else fail Problem.bad_number }
