@@ -253,3 +253,12 @@ test "a name is one region, however an editor has encoded it" with scenarios {
     expect run_with_names(name, spelling) == run_with_names(name, name)
   })
 }
+
+test "a region can't pass for the total" with scenarios {
+  with_tool(() => {
+    expect run_with_names("(total)", "West") == CommandResult {
+      exit_code: 1,
+      stderr: "roadtotals: regions:1: a region can't be named (total)\n",
+    }
+  })
+}
