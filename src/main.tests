@@ -262,3 +262,23 @@ test "a region can't pass for the total" with scenarios {
     }
   })
 }
+
+fn row_names(stdout: Str) -> List<Text> {
+  rows = stdout.cut_text("\n\n").0.lines()
+  rows[1..].map(row => "{row.cut_text("  ").0}")
+}
+
+// The names come from the report itself, so this covers any row that it gains.
+test "no two rows have the same name" with scenarios {
+  with_tool(() => {
+    names = row_names(run_with_names("West", "East").stdout)
+    for first in names {
+      for second in names {
+        result = run_with_names(first, "\u{a0}{second} ")
+        if result.exit_code == 1 { continue }
+        shown = row_names(result.stdout)
+        expect shown == Set.of(shown).keys()
+      }
+    }
+  })
+}
