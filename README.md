@@ -35,7 +35,7 @@ Rebuilds mapped roads from numbered points, and adds up their length by region. 
 
 A number is any signed 64-bit integer, and points and roads may come in any order. Blank lines and lines that begin with `#` are skipped. Lines end in LF or CR LF, and a file that parts them by CR alone is refused. Each file is read once, so it can be a pipe.
 
-Outlines with the same name are one region, and where outlines overlap the first wins. To cut a hole, put an outline named `(outside)` first. Edges are straight on a flat map from -180 to 180, so draw a region that crosses the 180th meridian as two outlines.
+Outlines with the same name are one region, and where outlines overlap the first wins. To cut a hole, put an outline named `(outside)` first. None may be named `(total)`. Edges are straight on a flat map from -180 to 180, so draw a region that crosses the 180th meridian as two outlines.
 
 The exit code is 0 if the report is complete, even if it lists faults. A line that can't be understood stops the run with 1, and a bad option, a file that can't be read or output that can't be written with 2.
 

@@ -1,7 +1,7 @@
 // The lines of the input files. Each is a row of words with spaces or tabs between them.
 import unicode
 import ./earth { Position }
-import ./shapes { Outline }
+import ./shapes { Outline, total_name }
 
 pub table Problem | message: LogLine {
   bad_line_end    | "expected a line feed after the carriage return"
@@ -9,6 +9,7 @@ pub table Problem | message: LogLine {
   bad_road        | "expected a road's number, and then the numbers of its points"
   bad_outline     | "expected a name, a colon, and three or more corners with commas between them"
   bad_name        | "a region's name has to be UTF-8"
+  reserved_name   | "a region can't be named (total)"
   bad_number      | "a number has to be a whole one that fits in 64 bits"
   bad_position    | "expected a latitude from -90 to 90, and then a longitude from -180 to 180"
 }
@@ -52,6 +53,7 @@ pub fn parse_outline(line: [u8]) -> Outline {
   })
 
   if name.is_empty() or corners.size < 3 { fail Problem.bad_outline }
+  if name == total_name { fail Problem.reserved_name }
   Outline { name, corners }
 }
 

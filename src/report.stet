@@ -1,5 +1,6 @@
 // The wording of everything that goes to standard output.
 import unicode
+import ./shapes { total_name }
 import ./survey { Finding, Summary }
 import ./totals { Total }
 
@@ -42,7 +43,7 @@ fn region_table(summary: Summary) -> Text {
   var rows: List<List<Text>> = [["region", "segments", "metres"]]
   for (name, total) in summary.by_region { rows.push(row(name, total)) }
   rows[1..].rotate_left(1)
-  rows.push(row("(total)", summary.overall))
+  rows.push(row(total_name, summary.overall))
   unicode.format_table(rows, [:left, :right, :right])
 }
 

@@ -5,6 +5,9 @@ import ./earth { Midpoint, Position }
 // The name of the region for midpoints that are in no outline.
 pub const outside_name = "(outside)"
 
+// The name of the report's row for all of the regions together, which no outline may have.
+pub const total_name = "(total)"
+
 // The last corner joins the first. Outlines with the same name are parts of one region.
 pub data Outline { name: Text, corners: List<Position> }
 
