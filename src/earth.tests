@@ -13,6 +13,16 @@ test "degrees are rounded to seven places" {
   expect at("5e-05", "-0").degrees() == "0.0000500 0.0000000"
 }
 
+test "a half is rounded away from zero, whatever the digits before it" {
+  expect at("52.50000055", "-52.50000065").degrees() == "52.5000006 -52.5000007"
+}
+
+test "an eighth decimal place rounds as it's written" (position: Position) {
+  (latitude, digit) = (position.latitude, each(0..10))
+  rounded = latitude + if digit < 5 { 0 } else if latitude < 0 { -1 } else { 1 }
+  expect Position.parse("{angle_text(latitude)}{digit}", "0")?.latitude == Latitude.of(rounded)
+}
+
 test "what isn't on the globe is refused" {
   expect Position.parse(each("90.0000001", "-91", "nan", "inf", "1e300", "", "1,5"), "0") is none
   expect Position.parse("0", each("180.0000001", "-181", "east")) is none
