@@ -16,7 +16,7 @@
 7. No choice or order of point and road numbers makes a run slow.
 
 ## Other rules
-- Coordinates are rounded to seven decimal places, about a centimetre. Two lines conflict only if they differ after that.
+- Coordinates are rounded to seven decimal places, about a centimetre, with a half going away from zero. Two lines conflict only if they differ after that.
 - Regions' names are compared without any spaces or invisible marks at their ends, and however their accents are encoded. Case counts.
 - A midpoint is the average of the two latitudes and of the two longitudes, taken the short way around the globe.
 - A midpoint exactly on a border belongs to the region east of it, or north of it if the border runs east to west.

@@ -10,6 +10,8 @@ const full_turn = 360 * units_per_degree
 
 const mean_radius_mm = 6_371_008_800.0
 
+type Degrees = Decimal(7)
+
 pub type Latitude = Int where -quarter_turn <= it <= quarter_turn
 pub type Longitude = Int where -half_turn <= it <= half_turn
 pub data Position { latitude: Latitude, longitude: Longitude }
@@ -60,7 +62,7 @@ pub fn distance_mm(a: Position, b: Position) -> Size {
 fn radians(angle: Int) -> F64 { F64(angle) * (pi / F64(half_turn)) }
 
 fn parse_angle(degrees: [u8]) -> Int? {
-  (try degrees.to_float() * F64(units_per_degree)).round().to_int()
+  Degrees.from_float(try degrees.to_float(), :half_up)?.units
 }
 
 fn angle_text(angle: Longitude) -> Text {
