@@ -39,13 +39,28 @@ fn each_line(file: cli.File, handle: fn(Int, [u8]) fails lines.Problem | io.Erro
 
 fn read_regions(file: cli.File) -> Regions {
   var outlines = List<Outline>()
-  each_line(file, (_, line) => outlines.push(lines.parse_outline(line)))
-  Regions.new(outlines)
+  spec var parsed = List<Outline>()
+  each_line(file, (_, line) => {
+    invariant outlines == parsed
+
+    outline = lines.parse_outline(line)
+    spec parsed += [outline]
+    outlines.push(outline)
+  })
+
+  map = Regions.new(outlines)
+
+  // No outline is lost, and they keep their order, which decides each overlap.
+  prove map.outlines == parsed
+  map
 }
 
 fn run(options: Options, flag: fn(Finding) fails io.Error) -> Summary {
   // Every road that's read goes to the survey.
   claim after lines.parse_road returned road { Survey.add_road(road: road) called }
+
+  // The survey has the regions that were read.
+  claim before Survey.new(given) { read_regions returned given }
 
   var survey = Survey.new(read_regions(options.regions))
   var batch = List<(Int, lines.Point)>()
@@ -91,6 +106,9 @@ fn main() -> u8 {
   claim every number: Int {
     not survey.flag_unused(number) called or list_finding(Finding.unused(number)) called
   }
+
+  // The summary that's printed is the survey's own.
+  claim before report.summary_lines(printed) { Survey.finish returned printed }
 
   options = cli.read<Options>("roadtotals") catch e { return cli.report(e) }
   io.with_stdout(print => {

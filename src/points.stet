@@ -92,7 +92,11 @@ pub fn Points.into_unused(take self) -> SortedKeys<Stored> {
 
 pub fn Points.count(self) -> Size { @by_number.size }
 
-pub fn Points.slot_count(self) -> Int { @by_number.slot_count() }
+pub fn Points.slot_count(self) -> Int {
+  claim 4 * @count() <= 3 * result
+
+  @by_number.slot_count()
+}
 
 pub fn Points.bytes_spent(self) -> Int {
   // It counts at least 16 bytes for each point, and two bits for each slot.

@@ -148,6 +148,7 @@ fn Survey.add_point(edit self, line_number: Int, point: Point) -> Finding? {
 pub fn Survey.add_road(edit self, line_number: Int, road: Road) -> Finding? {
   spec is_repeat = (old @roads).any(earlier => earlier.number == road.number)
   claim (result is some(:repeat(_, _, _))) == is_repeat
+  claim if result is some(:repeat(_, reported, _)) { reported == road.number }
   claim @given == old @given and @roads == if is_repeat { old @roads } else { old @roads + [road] }
 
   // Any other road is reported exactly when it lacks a point, along with all that it lacks.
@@ -208,6 +209,13 @@ pub fn Survey.finish<E>(take self, flag: fn(Finding) fails E) -> Summary {
   }
 
   claim if succeeds { result.points == distinct_numbers(@given) }
+
+  // The bytes are those of the points, and of no other table.
+  claim if succeeds {
+    result.point_bytes >= 16 * result.points + result.slots / 4
+      and 4 * (result.point_bytes - (1 << 20) - 16) <= 71 * result.points
+      and 4 * result.points <= 3 * result.slots
+  }
 
   var summary = Summary {
     by_region: List.filled_by(@regions.names.size, i => (@regions.names[i], @totals.by_region[i])),
