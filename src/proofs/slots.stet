@@ -183,13 +183,9 @@ proof fn size_after_clearing<V: Plain + Equal>(cells: [Entry<V>?], group: Int) {
   claim filled_count(without_group(cells, group))
     == filled_count(cells) - packed(cells_of(cells, group)).size
 
-  (before, after) = (cells[..group * group_slots], cells[(group + 1) * group_slots..])
   prove packed(cells_of(cells, group)).size == filled_count(cells_of(cells, group)) by {
     size_of_array(cells_of(cells, group))
   }
-
-  prove filled_count(cells)
-    == filled_count(before) + filled_count(cells_of(cells, group)) + filled_count(after)
 }
 
 proof fn size_of_array<V: Plain + Equal>(cells: [Entry<V>?]) {
