@@ -30,3 +30,13 @@ expect_text err 'no such file or folder'
 
 expect_exit 0 "$PROGRAM" --help
 expect_text out usage
+
+# Output that's lost never passes for a complete report.
+if [ -w /dev/full ]; then
+  expect_exit 2 sh -c '"$PROGRAM" points roads regions > /dev/full'
+  expect_text err 'the disk is full'
+fi
+
+awk 'BEGIN { for (i = 0; i < 200000; i++) print i, 0, 0 }' > many
+{ "$PROGRAM" many roads regions && echo 0 > code || echo $? > code; } | head -n 1 > out
+expect_text code 141
