@@ -42,15 +42,17 @@ The exit code is 0 if the report is complete, even if it lists faults. A line th
 ## Memory
 The hash table (src/sparse.stet) has groups of 64 slots (src/slots.stet). Each has a bitmap and a packed array of just its filled entries, so an empty slot costs two bits and a point 16 bytes. Arrays of the same length are kept side by side in a pool (src/pool.stet), so growing them leaves no holes. The table never holds its entries twice, even while it doubles or lists the unused points in order.
 
-The hash has a random seed, so nobody can slow a run down by picking numbers that collide. That makes the reported bytes vary a little from run to run, by about 1% at a million points. Nothing else in the report does.
+The hash has a random seed, so nobody can pick numbers that will collide and slow a run down. That makes the reported bytes vary a little from run to run, by about 1% at a million points. Nothing else in the report does.
 
 | Points | Reported bytes per point | The whole process's peak, with points alone | Peak and time with roads and regions |
 |-:|-:|-:|-:|
-| 1 million | 17.3 | 18 MB | 48 MB, 0.8 s |
-| 12.6 million, just after a doubling | 16.9 | 227 MB | 256 MB, 10 s |
-| 70 million | 16.7 | 1,189 MB | 1,292 MB, 58 s |
+| 1 million | 17.3 | 18 MB | 54 MB, 1.2 s |
+| 12.6 million, just after a doubling | 16.9 | 227 MB | 261 MB, 16 s |
+| 70 million | 16.7 | 1,187 MB | 1,297 MB, 85 s |
 
 Those maps had about one road for every 14 points, and 400 regions of 2,000 corners. The reported bytes are the table's groups and pages at the end of the run. They leave out the regions, the line that's being read, and the pools' own lists, which take about 4 KB, and a few dozen bytes for each 16 KB page that a pool had at its largest.
+
+Each segment is tried against the outlines near its latitude, so thousands of them side by side are slow. With 10,000 in one row, a million points took 12 s.
 
 ## What's proved
 The proofs start from the parsed lines, and stop at the findings and totals, before those are put into words. They're about runs that finish. "A road" here leaves out a line that's skipped because its road's number came before.
