@@ -8,7 +8,7 @@
 - **Is a midpoint on the flat map good enough?** Here it's the average of the coordinates, though the length follows the great circle. The great circle's own midpoint is about 400 m further north on a 100 km segment that runs east at 63° north, and far away on one that passes a pole.
 - **Should an outline that crosses the 180th meridian be refused, or wrap around?** Here its edges go the long way, with no warning. So a box from 177 to -178 misses Fiji, and holds the rest of the world at those latitudes. Either change would rule out an edge that's meant to be over 180 degrees long.
 - **Do two ways of writing one place conflict,** such as longitudes 180 and -180, or two longitudes at a pole? Here they do.
-- **Should the bytes per point be the table's, or the whole process's?** Here they're the table's groups and pages. With points alone, the process's peak is 1.5 to 4% more on a large map.
+- **Should the bytes per point be the table's, or the whole process's?** Here they're the table's groups and pages. With points alone, the process's peak was 1 to 7% more on the large maps in README.md.
 - **Must the reported bytes be the same in every run?** Here they aren't, since the hash has a random seed. With a fixed one, numbers that were picked to collide could stall a run for hours.
 
 ## Rules that must always hold
