@@ -10,6 +10,7 @@ const full_turn = 360 * units_per_degree
 
 const mean_radius_mm = 6_371_008_800.0
 
+// Its units are the same ten-millionths.
 type Degrees = Decimal(7)
 
 pub type Latitude = Int where -quarter_turn <= it <= quarter_turn

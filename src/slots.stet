@@ -3,7 +3,6 @@
 // The slots are divided into groups of 64. A group has a bitmap of the slots that are filled, and a
 // packed array of just those slots' entries, in order. So a slot's entry is found by counting the
 // bits below it, and an empty slot costs only its share of a 16-byte Group, which is two bits.
-import arrays
 import siphash
 import ./pool { Pool }
 
@@ -41,7 +40,9 @@ pub type Slots<V: Plain + Equal> {
   claim stored_count(@pools) == filled_count(@cells)
 
 pub fn Seed.random() -> Seed {
-  Seed { bytes: arrays.map([0; 16], _ => u8(Random.below(256))) }
+  var bytes = [u8(0); 16]
+  bytes.copy_from(Random.bytes(16))
+  Seed { bytes }
 }
 
 pub fn Slots.new<V: Plain + Equal>(group_count: Size, seed: Seed) -> Slots<V> {
