@@ -26,6 +26,8 @@ Rebuilds mapped roads from numbered points, and adds up their length by region. 
 
 `--summary` leaves out the lines above the table. The hash table takes memory 16 KB at a time, so the bytes per point say little about a map as small as this one.
 
+Lengths are great circles on a sphere of radius 6,371.0088 km, so they can differ from a survey's by up to about 0.6%. They take no account of hills.
+
 ## Input
 | File | Each line |
 |-|-|
