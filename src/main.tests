@@ -282,3 +282,23 @@ test "no two rows have the same name" with scenarios {
     }
   })
 }
+
+// Road 10 is in Fiji, and road 11 in Zimbabwe.
+const southern_points = "1 -18 178\n2 -18.01 178\n3 -18 31\n4 -18.02 31\n"
+const two_roads = "10 1 2\n11 3 4\n"
+
+test "an outline across the 180th meridian is refused" with scenarios {
+  (line_number, regions) = each(
+    (1, "Fiji: -20 177, -20 -178, -15 -178, -15 177\n"),
+    (2, "Fiji: -20 177, -20 180, -15 180, -15 177\nFiji: -20 180, -20 -178, -15 -178, -15 180\n"),
+    (3, "# Only the closing edge.\nHere: 0 0, 0 1, 1 1\n(outside): 0 -90, 40 0, 0 90.0000001\n"),
+  )
+  with_tool(() => {
+    expect run_on(southern_points, two_roads, regions) == CommandResult {
+      exit_code: 1,
+      stderr: "roadtotals: regions:{line_number}: an edge spans more than 180 degrees of longitude, "
+        + "so draw two outlines, one on each side of the 180th meridian, "
+        + "or add a corner if the long edge is meant\n",
+    }
+  })
+}
