@@ -30,8 +30,11 @@ pub type Regions {
     @names.get(@bands.region_at(midpoint) else outside) is some(name)
       and name == region_name(@outlines, midpoint)
   }
+  // No total comes from an outline that may have been meant to cross the 180th meridian.
+  claim every outline in @outlines { shapes.fits_flat_map(outline.corners) }
 
 pub fn Regions.new(outlines: [Outline]) -> Regions {
+  proved require every outline in outlines { shapes.fits_flat_map(outline.corners) }
   claim result.outlines == outlines
 
   edges = outlines.map(outline => edges_of(outline.corners))

@@ -11,6 +11,17 @@ pub const total_name = "(total)"
 // The last corner joins the first. Outlines with the same name are parts of one region.
 pub data Outline { name: Text, corners: List<Position> }
 
+// Sides are straight on the flat map, so one that spans over 180 degrees of longitude goes the long
+// way around the globe. Only one between -180 and 180 is taken to mean that.
+pub spec fn fits_flat_map(corners: [Position]) -> Bool {
+  every i, from in corners { side_fits(from, corners.get(i + 1) else corners[0]) }
+}
+
+spec fn side_fits(a: Position, b: Position) -> Bool {
+  (west, east) = (min(a.longitude, b.longitude), max(a.longitude, b.longitude))
+  east - west <= 1_800_000_000 or (west == -1_800_000_000 and east == 1_800_000_000)
+}
+
 // The first outline that holds a midpoint names its region.
 pub spec fn region_name(outlines: [Outline], midpoint: Midpoint) -> [u8] {
   first = outlines.find_where(outline => holds(outline.corners, midpoint)) else return outside_name
