@@ -8,6 +8,7 @@
 5. A point is reported as unused exactly when no road names it. A road's line that's skipped as a repeat names no points.
 6. An empty slot costs only a few bits, and the bytes that are reported are those of all of the table's groups and pages.
 7. No choice or order of point and road numbers makes a run slow.
+8. No total ever comes from an outline with an edge that spans more than 180 degrees of longitude, other than one between -180 and 180.
 
 ## Other rules
 - Coordinates are rounded to seven decimal places, about a centimetre, with a half going away from zero. Two lines conflict only if they differ after that.

@@ -37,7 +37,9 @@ Lengths are great circles on a sphere of radius 6,371.0088 km, so they can diffe
 
 A number is any signed 64-bit integer, and points and roads may come in any order. Blank lines and lines that begin with `#` are skipped. Lines end in LF or CR LF, and a file that parts them by CR alone is refused. Each file is read once, so it can be a pipe.
 
-Outlines with the same name are one region, and where outlines overlap the first wins. To cut a hole, put an outline named `(outside)` first. None may be named `(total)`. Edges are straight on a flat map from -180 to 180, so draw a region that crosses the 180th meridian as two outlines.
+Outlines with the same name are one region, and where outlines overlap the first wins. To cut a hole, put an outline named `(outside)` first. None may be named `(total)`.
+
+Edges are straight on a flat map from -180 to 180. An outline is refused if any edge, including the one from the last corner back to the first, joins longitudes that differ by more than 180 degrees, once they're rounded to seven places. So draw a region that crosses the 180th meridian as two outlines, one on each side, and add a corner to an edge that's meant to be so long. The one exception is an edge from -180 to 180, or back, which runs across the whole map, as a box around the world or Antarctica needs.
 
 The exit code is 0 if the report is complete, even if it lists faults. A line that can't be understood stops the run with 1, and a bad option, a file that can't be read or output that can't be written with 2. If the output's reader leaves early, as `head` does, the run ends quietly with 141.
 
@@ -66,6 +68,7 @@ The proofs start from the parsed lines, and stop at the findings and totals, bef
 - **Unused points.** Each point that no road names is reported once, and no other is.
 - **Segments.** Wherever two numbers are side by side in a road and both were given, that segment is counted exactly once, between their first coordinates. Nothing is measured across a missing point, and the regions add up to the total.
 - **Regions.** A segment goes to the first outline that holds its midpoint, or else to `(outside)`. src/shapes.stet defines "holds" by a ray that's tried on every side, and shares no code with the lookup. By that definition a rectangle holds just its inside and its southern and western borders, and the two halves of a four-cornered outline share out what it held.
+- **Long edges.** No total comes from an outline with an edge that spans more than 180 degrees of longitude, other than one between -180 and 180. The check for such edges refuses no other outline.
 - **Midpoints.** A midpoint is halfway between its ends in latitude and in longitude, the short way around.
 - **Memory.** The table's pages hold each point once, and nothing else. The bytes that are reported for points are at least 16 a point plus two bits a slot, and at most 17.75 a point plus about 1 MB.
 

@@ -49,6 +49,12 @@ pub fn midpoint(a: Position, b: Position) -> Midpoint {
 // The angle between two doubled longitudes, whichever way around is shorter.
 spec fn twice_gap(a: Int, b: Int) -> Int { min((a - b).abs(), 2 * full_turn - (a - b).abs()) }
 
+// Whether the short way from one to the other leaves the flat map. From -180 to 180 there's no way
+// to go but across the whole map, so that doesn't count.
+pub fn crosses_180th_meridian(a: Position, b: Position) -> Bool {
+  half_turn < (a.longitude - b.longitude).abs() < full_turn
+}
+
 // Returns the great-circle distance, by the haversine formula.
 pub fn distance_mm(a: Position, b: Position) -> Size {
   north = (radians(b.latitude - a.latitude) / 2.0).sin()

@@ -10,6 +10,7 @@ pub table Problem | message: LogLine {
   bad_outline     | "expected a name, a colon, and three or more corners with commas between them"
   bad_name        | "a region's name has to be UTF-8"
   reserved_name   | "a region can't be named (total)"
+  long_edge       | "an edge spans more than 180 degrees of longitude, so draw two outlines, one on each side of the 180th meridian, or add a corner if the long edge is meant"
   bad_number      | "a number has to be a whole one that fits in 64 bits"
   bad_position    | "expected a latitude from -90 to 90, and then a longitude from -180 to 180"
 }
@@ -54,7 +55,18 @@ pub fn parse_outline(line: [u8]) -> Outline {
 
   if name.is_empty() or corners.size < 3 { fail Problem.bad_outline }
   if name == total_name { fail Problem.reserved_name }
+  if has_long_edge(corners) { fail Problem.long_edge }
   Outline { name, corners }
+}
+
+fn has_long_edge(corners: [Position]) -> Bool {
+  claim result == not shapes.fits_flat_map(corners)
+
+  for i, from in corners {
+    if earth.crosses_180th_meridian(from, corners.get(i + 1) else corners[0]) { return true }
+  }
+
+  false
 }
 
 // Outlines are grouped by name, so what can't be seen mustn't tell two names apart.

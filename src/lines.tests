@@ -14,10 +14,50 @@ test "blank lines and comments are recognized" {
   expect not is_blank_or_comment("1 2 3 # not a comment")
 }
 
-test "an outline's line reads back" (first: [Position; 3], more: List<Position>) {
-  corners = first.list() + more
+test "an outline's line reads back, unless an edge is too long" (
+  first: [Position; 3],
+  more: List<Position>,
+) {
+  // Most drawn outlines have a long edge, but none does at half the width.
+  divisor = each(1, 2)
+  corners = (first.list() + more).map(at => Position { ..at, longitude: at.longitude / divisor })
   line = " Zone 2: Köln : {corners.map(corner => corner.degrees()).join(", ")}"
-  expect parse_outline(line) == Outline { name: "Zone 2: Köln", corners }
+  ring = corners + [corners[0]]
+  spans = List.filled_by(corners.size, i => (ring[i + 1].longitude - ring[i].longitude).abs())
+  if spans.all(span => span <= 1_800_000_000 or span == 3_600_000_000) {
+    expect parse_outline(line) == Outline { name: "Zone 2: Köln", corners }
+  } else {
+    expect parse_outline(line) fails :long_edge
+  }
+}
+
+// Only the edge from `west` to `east` can be too long. It comes at each place, and runs both ways.
+fn each_triangle(west: Str, east: Str) -> Text {
+  var corners: List<Text> = ["0 {west}", "0 {east}", "40 0"]
+  if each(false, true) { corners.reverse() }
+  start = each(0..3)
+  "a: {(corners[start..] + corners[..start]).join(", ")}"
+}
+
+test "an edge may span 180 degrees after rounding, or the whole map" {
+  (west, east) = each(
+    ("-90", "90"),
+    ("-90", "90.00000004"),
+    ("-180", "0"),
+    ("-180", "180"),
+    ("-179.99999995", "180.00000004"),
+  )
+  expect parse_outline(each_triangle(west, east)) succeeds
+}
+
+test "an edge may span nothing between those" {
+  (west, east) = each(
+    ("-90", "90.00000005"),
+    ("-180", "0.0000001"),
+    ("-180", "179.9999999"),
+    ("-179.9999999", "180"),
+  )
+  expect parse_outline(each_triangle(west, east)) fails :long_edge
 }
 
 test "a bad outline is refused" {

@@ -286,6 +286,20 @@ test "no two rows have the same name" with scenarios {
 // Road 10 is in Fiji, and road 11 in Zimbabwe.
 const southern_points = "1 -18 178\n2 -18.01 178\n3 -18 31\n4 -18.02 31\n"
 const two_roads = "10 1 2\n11 3 4\n"
+const three_roads = "10 1 2\n11 3 4\n12 5 6\n"
+
+const counts_for_three_roads = """
+  roads: 3
+  roads with missing points: 0
+  repeated roads: 0
+  points: 6
+  unused points: 0
+  conflicting lines: 0
+  bytes for road numbers: 49168
+  slots for points: 64
+  bytes for points: 98320
+  bytes per point: 16386.67
+  """
 
 test "an outline across the 180th meridian is refused" with scenarios {
   (line_number, regions) = each(
@@ -300,5 +314,52 @@ test "an outline across the 180th meridian is refused" with scenarios {
         + "so draw two outlines, one on each side of the 180th meridian, "
         + "or add a corner if the long edge is meant\n",
     }
+  })
+}
+
+test "a region in two outlines gets a road that crosses the 180th meridian" with scenarios {
+  points = southern_points + "5 -17 179.99\n6 -17 -179.97\n"
+  regions = """
+    Fiji: -20 177, -20 180, -15 180, -15 177
+    Fiji: -20 -180, -20 -178, -15 -178, -15 -180
+    """
+  rows = """
+    region     segments    metres
+    Fiji              2  5365.406
+    (outside)         1  2223.902
+    (total)           3  7589.308
+    """
+  with_tool(() => {
+    expect run_on(points, three_roads, regions)
+      == CommandResult { stdout: "{rows}\n\n{counts_for_three_roads}\n" }
+  })
+}
+
+test "an outline may span half of the map, or all of it" with scenarios {
+  regions = """
+    Half: -30 -90, -30 90.00000004, 30 90, 30 -90
+    World: -90 -180, -90 180, 90 180, 90 -180
+    """
+  stdout = """
+    region     segments    metres
+    Half              1  2223.902
+    World             1  1111.951
+    (outside)         0     0.000
+    (total)           2  3335.853
+
+    roads: 2
+    roads with missing points: 0
+    repeated roads: 0
+    points: 4
+    unused points: 0
+    conflicting lines: 0
+    bytes for road numbers: 32784
+    slots for points: 64
+    bytes for points: 65552
+    bytes per point: 16388.00
+
+    """
+  with_tool(() => {
+    expect run_on(southern_points, two_roads, regions) == CommandResult { stdout }
   })
 }
