@@ -363,3 +363,20 @@ test "an outline may span half of the map, or all of it" with scenarios {
     expect run_on(southern_points, two_roads, regions) == CommandResult { stdout }
   })
 }
+
+// Roads 10 and 11 are in two cells of one degree, side by side.
+const cell_points = "1 0.5 0.5\n2 0.51 0.5\n3 0.5 1.5\n4 0.52 1.5\n"
+
+test "two region lines that are run together are refused" with scenarios {
+  (line_number, regions) = each(
+    (1, "West: 0 0, 0 1, 1 1, 1 0East: 0 1, 0 2, 1 2, 1 1\n"),
+    (2, "North: 1 0, 1 2, 2 1\nDE:BY:0 0,0 1,1 1,1 0DE:BW:0 1,0 2,1 2,1 1\n"),
+  )
+  with_tool(() => {
+    expect run_on(cell_points, two_roads, regions) == CommandResult {
+      exit_code: 1,
+      stderr: "roadtotals: regions:{line_number}: "
+        + "two lines seem to be run together, since the region's name has a corner in it\n",
+    }
+  })
+}
