@@ -380,3 +380,38 @@ test "two region lines that are run together are refused" with scenarios {
     }
   })
 }
+
+table RegionName | text: Str {
+  plain          | "West"
+  hole           | "(outside)"
+  digits         | "12"
+  with_colon     | "DE:BY"
+  with_comma     | "Ward 3: North, upper"
+  with_numbers   | "Zone: 1 2"
+  with_mark      | "\u{feff}Köln"
+}
+
+type Corner = (Degrees, Degrees)
+data RegionLine { name: RegionName, first: [Corner; 3], more: List<Corner>, is_spaced: Bool }
+
+fn RegionLine.text(self) -> Text {
+  gap = if @is_spaced { " \t" } else { "" }
+  corners = (@first.list() + @more).map(((y, x)) => "{gap}{y}.5 {x}{gap}")
+  "{@name.text}{gap}:{corners.join(",")}"
+}
+
+test "no region is lost for want of a line end" (
+  earlier: List<(RegionLine, Bool)>,
+  last: RegionLine,
+) with scenarios {
+  rows = earlier.map(((line, has_end)) => line.text() + if has_end { "\n" } else { "" })
+  with_tool(() => {
+    result = run_on(cell_points, two_roads, rows.join("") + last.text())
+    if earlier.find_where(((_, has_end)) => not has_end) is some(joined) {
+      expect result.exit_code == 1 and result.stdout == ""
+      expect result.stderr.starts_with("roadtotals: regions:{joined + 1}: two lines seem")
+    } else {
+      expect result.exit_code == 0
+    }
+  })
+}
