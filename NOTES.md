@@ -15,7 +15,7 @@
 - Two ways of writing one place conflict, such as longitudes 180 and -180, or two longitudes at a pole.
 - The rest of a road with a missing point counts. Only the segments that touch the missing point are left out.
 - If a road's number comes again, the later line is flagged and skipped.
-- A region's name is everything before its line's last colon. So if two lines are run together, the first outline becomes part of the second one's name.
+- A comment runs to the end of its line. So a region's line that's run together with a comment before it is skipped, and not refused.
 - Regions' names are compared without any spaces or invisible marks at their ends, and however their accents are encoded. Case counts.
 - Where outlines overlap, the first in the file wins. A midpoint in none of them counts toward `(outside)`.
 - The Earth is a sphere, and a segment's length follows the great circle.

@@ -37,6 +37,8 @@ Lengths are great circles on a sphere of radius 6,371.0088 km, so they can diffe
 
 A number is any signed 64-bit integer, and points and roads may come in any order. Blank lines and lines that begin with `#` are skipped. Lines end in LF or CR LF, and a file that parts them by CR alone is refused. Each file is read once, so it can be a pipe.
 
+A region's name is everything before its line's last colon. If, within that name, the text between any colon and the next comma is a valid corner, the line is refused as two lines that are run together. Names such as `DE:BY`, `Ward 3: North, upper` and `Zone: 1 2` are valid.
+
 Outlines with the same name are one region, and where outlines overlap the first wins. To cut a hole, put an outline named `(outside)` first. None may be named `(total)`.
 
 Edges are straight on a flat map from -180 to 180. An outline is refused if any edge, including the one from the last corner back to the first, joins longitudes that differ by more than 180 degrees, once they're rounded to seven places. So draw a region that crosses the 180th meridian as two outlines, one on each side, and add a corner to an edge that's meant to be so long. The one exception is an edge from -180 to 180, or back, which runs across the whole map, as a box around the world or Antarctica needs.
@@ -76,6 +78,7 @@ Start with the claims in src/survey.stet. `stet prove --list-claims` lists them 
 
 ## What's only tested
 - Reading and parsing the files, line numbers, the counts of roads and faults, and the report's wording and order, against a model, on damaged input, and on a map of three million points.
+- That region lines which are run together are refused, and that other names aren't, on generated files and against a plain version of the rule.
 - Distances, against known ones and a second formula. The claims about totals use the same distances as the code.
 - That the table's searches end, and that no valid map makes the program panic, including with keys that all collide.
 - That numbers which crowd together in one run don't in the next.

@@ -10,6 +10,7 @@ pub table Problem | message: LogLine {
   bad_outline     | "expected a name, a colon, and three or more corners with commas between them"
   bad_name        | "a region's name has to be UTF-8"
   reserved_name   | "a region can't be named (total)"
+  run_together    | "two lines seem to be run together, since the region's name has a corner in it"
   long_edge       | "an edge spans more than 180 degrees of longitude, so draw two outlines, one on each side of the 180th meridian, or add a corner if the long edge is meant"
   bad_number      | "a number has to be a whole one that fits in 64 bits"
   bad_position    | "expected a latitude from -90 to 90, and then a longitude from -180 to 180"
@@ -47,16 +48,32 @@ pub fn parse_road(line: [u8]) -> Road {
 // Reads a line such as "Old Town: 52.5 13.3, 52.5 13.5, 52.6 13.4".
 pub fn parse_outline(line: [u8]) -> Outline {
   (label, some(rest)) = line.cut_last(':') else fail Problem.bad_outline
+  if has_corner(label) { fail Problem.run_together }
   name = parse_name(label)
-  corners = rest.split(',').map(corner => {
-    [latitude, longitude] = corner.words().list() else fail Problem.bad_outline
-    parse_position(latitude, longitude)
-  })
-
+  corners = rest.split(',').map(parse_corner)
   if name.is_empty() or corners.size < 3 { fail Problem.bad_outline }
   if name == total_name { fail Problem.reserved_name }
   if has_long_edge(corners) { fail Problem.long_edge }
   Outline { name, corners }
+}
+
+fn parse_corner(text: [u8]) -> Position {
+  var words = text.words()
+  (some(latitude), some(longitude), none) =
+    (words.next(), words.next(), words.next()) else fail Problem.bad_outline
+  parse_position(latitude, longitude)
+}
+
+fn is_corner(text: [u8]) -> Bool {
+  _ = parse_corner(text) catch _ { return false }
+  true
+}
+
+// Whether there's a corner between any colon and the next comma. A corner has no colon in it, so
+// only the last colon before each comma is tried, and a name with many of them isn't slow.
+fn has_corner(label: [u8]) -> Bool {
+  (before_last_comma, some(_)) = label.cut_last(',') else return false
+  before_last_comma.split(',').any(piece => piece.cut_last(':').1 is some(text) and is_corner(text))
 }
 
 fn has_long_edge(corners: [Position]) -> Bool {

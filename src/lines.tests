@@ -60,6 +60,43 @@ test "an edge may span nothing between those" {
   expect parse_outline(each_triangle(west, east)) fails :long_edge
 }
 
+test "a name may have what only looks like a corner" {
+  name = each("1 2, a", "a: 1, 2", "a: 1 2 3, b", "a: 91 0, b", "a: b, 1 2, c", "a, b: 1 2")
+  expect parse_outline("{name}: 0 0, 0 1, 1 1").name == name
+}
+
+test "a corner in a name is found however it's written" {
+  name = each(":1 2,", "a: b, c:\t+1e1  -2.5 , d", "a: 90.00000004 -180, b")
+  expect parse_outline("{name}: 0 0, 0 1, 1 1") fails :run_together
+}
+
+// The plain version tries every colon.
+fn plain_has_corner(name: Str) -> Bool {
+  for at, byte in name.bytes {
+    if byte != ':' { continue }
+    (text, some(_)) = name[at + 1..].cut(',') else continue
+    [latitude, longitude] = text.words().list() else continue
+    if Position.parse(latitude, longitude) is not none { return true }
+  }
+
+  false
+}
+
+test "every short name is refused just when the plain version finds a corner" {
+  var names: List<Text> = ["a"]
+  for _ in 0..7 {
+    names = names.flat_map(name => [":", ",", " 9", "9"].map(piece => name + piece))
+    for name in names {
+      line = "{name}: 0 0, 0 1, 1 1"
+      if plain_has_corner(name) {
+        expect parse_outline(line) fails :run_together
+      } else {
+        expect parse_outline(line).name == name
+      }
+    }
+  }
+}
+
 test "a bad outline is refused" {
   expect parse_outline(
     each("a", ": 0 0, 0 1, 1 1", "a: 0 0, 1 1", "a: 0 0, 0 1, 1", "a: 0 0 0 1 1 1")

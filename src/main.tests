@@ -381,6 +381,26 @@ test "two region lines that are run together are refused" with scenarios {
   })
 }
 
+test "a name may have colons, commas and numbers" with scenarios {
+  regions = """
+    DE:BY: 0 0, 0 1, 1 1, 1 0
+    Ward 3: North, upper: 0 1, 0 2, 1 2, 1 1
+    Zone: 1 2: 0 2, 0 3, 1 3, 1 2
+    """
+  rows = """
+    region                segments    metres
+    DE:BY                        1  1111.951
+    Ward 3: North, upper         1  2223.902
+    Zone: 1 2                    1  3335.852
+    (outside)                    0     0.000
+    (total)                      3  6671.705
+    """
+  with_tool(() => {
+    expect run_on(cell_points + "5 0.5 2.5\n6 0.53 2.5\n", three_roads, regions)
+      == CommandResult { stdout: "{rows}\n\n{counts_for_three_roads}\n" }
+  })
+}
+
 table RegionName | text: Str {
   plain          | "West"
   hole           | "(outside)"
