@@ -40,3 +40,7 @@ fi
 awk 'BEGIN { for (i = 0; i < 200000; i++) print i, 0, 0 }' > many
 { "$PROGRAM" many roads regions && echo 0 > code || echo $? > code; } | head -n 1 > out
 expect_text code 141
+
+# Looking for a corner in a name takes one pass, however many colons come before a comma.
+awk 'BEGIN { for (i = 0; i < 5000000; i++) printf ":"; print ", a: 0 0, 0 1, 1 1" }' > colons
+expect_exit 0 timeout 30 "$PROGRAM" points roads colons
