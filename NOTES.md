@@ -1,14 +1,21 @@
 # Notes
 
+## Open questions
+- Which attributes does "among those that are read" cover? It's taken to mean those that the report can depend on, as listed below. So `<tag k="name"/>`, or a relation with no `id`, isn't refused.
+
 ## Rules that must always hold
 1. No point is lost or mixed up with another, however large the table grows.
 2. A point keeps the first coordinates that it was given, and each later line that disagrees is flagged.
 3. A road with a missing point is reported, and is never measured across the gap.
 4. Each segment counts toward exactly one region, the one that holds its midpoint.
-5. A point is reported as unused exactly when no road names it. A road's line that's skipped as a repeat names no points.
+5. In plain files, a point is reported as unused exactly when no road names it. With `--osm`, that's exactly when none of its nodes has a tag, no way names it, and no relation has it as a member. A road that's skipped as a repeat names no points.
 6. An empty slot costs only a few bits, and the bytes that are reported are those of all of the table's groups and pages.
 7. No choice or order of point and road numbers makes a run slow.
 8. No total ever comes from an outline with an edge that spans more than 180 degrees of longitude, other than one between -180 and 180.
+9. An OpenStreetMap file that's cut short anywhere before its root closes never gives totals.
+10. With `--osm`, each segment counts toward exactly one class, so a region's classes add up exactly to its `(all)`, and a class's regions to its `(total)`.
+11. Each `(all)` row is what the same points and roads give in plain files.
+12. Ways that aren't roads, relations and tags take no lasting memory.
 
 ## Other rules
 - Coordinates are rounded to seven decimal places, about a centimetre, with a half going away from zero. Two lines conflict only if they differ after that.
@@ -24,3 +31,13 @@
 - Each segment is rounded to a millimetre before it's added, so the regions add up to the total exactly.
 - The reported bytes are the table's, and not the whole process's. They may vary between runs.
 - A run that stops at a line that it can't understand has listed the conflicts, repeats and missing points before that line, but no unused points or totals.
+
+## Other rules with `--osm`
+- These attributes are read: `action` and `visible` of a node, way or relation; a node's `id`, `lat` and `lon`; any way's `id`, each `ref` and `k` in it, and the `v` of its first `highway` and `area` tags; a member's `type`, and its `ref` if that's `node`. Any other may be missing or doubled.
+- Numbers and coordinates are written as in plain files, with no spaces inside the quotes. Names and values are compared exactly, so `area="Yes"` is still a road.
+- An element out of its place, such as a `node` inside a way, is an unknown one.
+- Markup has to be sound even where it's ignored or skipped. Bytes that aren't UTF-8, control characters other than tab, CR and LF, a bare `&`, an unknown entity, and `--` inside a comment are refused.
+- Text and CDATA inside the root are ignored, and so are processing instructions before it closes. Only spacing may come before the declaration, and what that says is ignored.
+- A line feed at the very end of a file doesn't begin another line. An empty file is cut short at line 1.
+- The first fault in the file is the one that's reported. A fault in a tag or a comment is at the line of its `<`, but a byte that isn't allowed is at its own line.
+- If the run stops inside a node, after its opening tag, that node's conflict has been listed. A way counts only once it closes.
