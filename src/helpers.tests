@@ -1,5 +1,8 @@
 import bytes
+import io
+import ./lines { BadLine, Problem }
 import ./merge { SortedKeys }
+import ./scanner { PieceBytes, Scanner }
 
 // Returns what one more item adds to a list. A value's own memory_size includes a fixed overhead.
 pub fn item_bytes<T: Plain>(item: T) -> Int {
@@ -12,4 +15,14 @@ pub fn key_list<V: Plain + Equal>(take sorted: SortedKeys<V>) -> List<Int> {
   var keys = List<Int>()
   while sorted.next() is some(key) { keys.push(key) }
   keys
+}
+
+// The test has to have a fake disk.
+pub fn scanner_of(text: [u8], piece_bytes: PieceBytes = 4) -> Scanner {
+  io.save("map", text)
+  Scanner.new("map", io.reader("map"), piece_bytes)
+}
+
+pub fn refused(line_number: Int, problem: Problem) -> BadLine {
+  BadLine { file: "map", line_number, problem }
 }

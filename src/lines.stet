@@ -14,7 +14,11 @@ pub table Problem | message: LogLine {
   long_edge       | "an edge spans more than 180 degrees of longitude, so draw two outlines, one on each side of the 180th meridian, or add a corner if the long edge is meant"
   bad_number      | "a number has to be a whole one that fits in 64 bits"
   bad_position    | "expected a latitude from -90 to 90, and then a longitude from -180 to 180"
+  bad_text        | "expected UTF-8 text, with no control characters"
+  cut_short       | "the map is cut short, since the file ends before its root closes"
 }
+
+pub data BadLine { file: Text, line_number: Int, problem: Problem }
 
 pub data Point { number: Int, position: Position }
 

@@ -4,7 +4,7 @@
 import cli
 import io
 import system
-import ./lines
+import ./lines { BadLine }
 import ./shapes { Outline }
 import ./regions { Regions }
 import ./report
@@ -22,8 +22,6 @@ data Options {
 Options is cli.Cli {
   points as "POINTS", roads as "ROADS", regions as "REGIONS", summary as "-s --summary"
 }
-
-type BadLine { file: Text, line_number: Int, problem: lines.Problem }
 
 // Calls `handle` with the number and the bytes of each line that isn't blank or a comment.
 fn each_line(file: cli.File, handle: fn(Int, [u8]) fails lines.Problem | io.Error) {
