@@ -16,6 +16,11 @@ pub table Problem | message: LogLine {
   bad_position    | "expected a latitude from -90 to 90, and then a longitude from -180 to 180"
   bad_text        | "expected UTF-8 text, with no control characters"
   cut_short       | "the map is cut short, since the file ends before its root closes"
+  bad_markup      | "the XML markup is broken"
+  bad_closing_tag | "the closing tag doesn't match the element that's open"
+  doctype         | "a DOCTYPE isn't allowed"
+  after_root      | "expected only spacing and comments after the root"
+  doubled         | "an attribute is given twice"
 }
 
 pub data BadLine { file: Text, line_number: Int, problem: Problem }
