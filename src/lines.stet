@@ -25,7 +25,8 @@ pub table Problem | message: LogLine {
 
 pub data BadLine { file: Text, line_number: Int, problem: Problem }
 
-pub data Point { number: Int, position: Position }
+// Only an OpenStreetMap file has tags.
+pub data Point { number: Int, position: Position, is_tagged: Bool = false }
 
 pub data Road { number: Int, points: List<Int> }
 

@@ -1,4 +1,5 @@
-test "a point's line reads back" (point: Point, gap: Bool) {
+test "a point's line reads back" (number: Int, position: Position, gap: Bool) {
+  point = Point { number, position }
   space = if gap { " \t " } else { " " }
   expect parse_point("{point.number}{space}{point.position.degrees()}{space}") == point
 }

@@ -64,7 +64,7 @@ fn run(options: Options, flag: fn(Finding) fails io.Error) -> Summary {
   var batch = List<(Int, lines.Point)>()
   spec var parsed = List<lines.Point>()
   each_line(options.points, (line_number, line) => {
-    invariant survey.roads.is_empty()
+    invariant survey.has_only_points()
     invariant survey.given + batch.map(each => each.1) == parsed
 
     point = lines.parse_point(line)

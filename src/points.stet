@@ -5,7 +5,7 @@ import ./sparse
 
 const entry_bytes = 16
 
-// A latitude only needs 31 bits, which leaves the lowest one to mark a point that a road has used.
+// A latitude only needs 31 bits, which leaves the lowest one to mark a point that's used.
 pub type Stored { latitude_and_mark: i32, longitude: i32 }
   where Latitude.of(latitude_and_mark >> 1) is not none and Longitude.of(longitude) is not none
 
@@ -77,7 +77,7 @@ pub spec fn Points.has_visited(self, before: Points, numbers: [Int]) -> Bool {
   }
 }
 
-fn Points.visit_one(edit self, number: Int) -> Position? {
+pub fn Points.visit_one(edit self, number: Int) -> Position? {
   claim result == (old self).position_of(number) and @has_visited(old self, [number])
 
   @by_number.update(number, stored => stored.marked_used())?.position()

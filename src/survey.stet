@@ -34,6 +34,7 @@ pub data Summary {
 }
 
 // `given` is every point so far, even a repeated one. `roads` is every road that wasn't a repeat.
+// `named` is every number that something other than a road has named.
 pub type Survey {
   regions: Regions,
   points: Points,
@@ -42,13 +43,14 @@ pub type Survey {
   counts: Counts,
   pub readonly given: ProofOnly<List<Point>> = proof_only([]),
   pub readonly roads: ProofOnly<List<Road>> = proof_only([]),
+  pub readonly named: ProofOnly<List<Int>> = proof_only([]),
 }
   // No point is lost or made up, and each has the first position that it was given.
   claim every number: Int {
     @points.position_of(number) == first_position(@given, number)
   }
   claim every number: Int {
-    @points.is_unused(number) == is_unused(@given, @roads, number)
+    @points.is_unused(number) == is_unused(@given, @roads, @named, number)
   }
   claim every number: Int {
     @road_lines.contents.has(number) == @roads.any(road => road.number == number)
@@ -72,8 +74,11 @@ spec fn is_given(given: [Point], number: Int) -> Bool {
   given.any(point => point.number == number)
 }
 
-spec fn is_unused(given: [Point], roads: [Road], number: Int) -> Bool {
-  is_given(given, number) and not roads.any(road => road.points.has(number))
+spec fn is_unused(given: [Point], roads: [Road], named: [Int], number: Int) -> Bool {
+  is_given(given, number)
+    and not given.any(point => point.number == number and point.is_tagged)
+    and not roads.any(road => road.points.has(number))
+    and not named.has(number)
 }
 
 spec fn distinct_numbers(given: [Point]) -> Int {
@@ -97,8 +102,10 @@ spec fn whole_segments(given: [Point], roads: [Road]) -> Int {
   roads.sum(road => totals.whole_segments(stops_of(given, road)))
 }
 
+pub spec fn Survey.has_only_points(self) -> Bool { @roads.is_empty() and @named.is_empty() }
+
 pub fn Survey.new(take regions: Regions) -> Survey {
-  claim result.given == [] and result.roads == [] and result.counts == Counts {}
+  claim result.given == [] and result.has_only_points() and result.counts == Counts {}
   claim result.regions.outlines == regions.outlines
 
   Survey {
@@ -112,21 +119,21 @@ pub fn Survey.new(take regions: Regions) -> Survey {
 
 // Each point comes with its line's number. A batch of `sparse.prefetch_batch` is fastest.
 pub fn Survey.add_points<E>(edit self, batch: [(Int, Point)], flag: fn(Finding) fails E) {
-  proved require @roads.is_empty()
-  claim @roads.is_empty()
+  proved require @has_only_points()
+  claim @has_only_points()
   claim if succeeds { @given == old @given + batch.map(line => line.1) }
 
   @points.prefetch(batch.map(((_, point)) => point.number))
   for i, (line_number, point) in batch {
-    invariant @roads.is_empty() and @given == old @given + batch[..i].map(line => line.1)
+    invariant @has_only_points() and @given == old @given + batch[..i].map(line => line.1)
 
     if @add_point(line_number, point) is some(conflict) { flag(conflict) }
   }
 }
 
 fn Survey.add_point(edit self, line_number: Int, point: Point) -> Finding? {
-  proved require @roads.is_empty()
-  claim @roads.is_empty() and @given == old @given + [point]
+  proved require @has_only_points()
+  claim @has_only_points() and @given == old @given + [point]
 
   // A line is flagged exactly when it disagrees with the first line that has its number.
   claim if first_position(old @given, point.number) is some(first) and first != point.position {
@@ -140,7 +147,9 @@ fn Survey.add_point(edit self, line_number: Int, point: Point) -> Finding? {
 
   @given = proof_only(@given + [point])
 
-  kept = try @points.add(point.number, point.position)
+  conflict = @points.add(point.number, point.position)
+  if point.is_tagged { _ = @points.visit_one(point.number) }
+  kept = try conflict
   @counts.conflicts += 1
   :conflict(line_number, point, kept)
 }
@@ -150,6 +159,7 @@ pub fn Survey.add_road(edit self, line_number: Int, road: Road) -> Finding? {
   claim (result is some(:repeat(_, _, _))) == is_repeat
   claim if result is some(:repeat(_, reported, _)) { reported == road.number }
   claim @given == old @given and @roads == if is_repeat { old @roads } else { old @roads + [road] }
+  claim @named == old @named
 
   // Any other road is reported exactly when it lacks a point, along with all that it lacks.
   claim if not is_repeat {
@@ -183,11 +193,20 @@ pub fn Survey.add_road(edit self, line_number: Int, road: Road) -> Finding? {
   :missing(road.number, missing_points(road, stops))
 }
 
+// Takes the points that a relation names, or a way that isn't a road. They needn't have been given.
+pub fn Survey.mark_used(edit self, numbers: [Int]) {
+  claim @named == old @named + numbers
+  claim @given == old @given and @roads == old @roads and @counts == old @counts
+
+  @named = proof_only(@named + numbers)
+  _ = @points.visit(numbers)
+}
+
 pub fn Survey.finish<E>(take self, flag: fn(Finding) fails E) -> Summary {
-  // Each point that no road names is flagged once, and no other is.
+  // Each point that has no tag, and that nothing names, is flagged once, and no other is.
   claim if succeeds {
     every number: Int {
-      flag_unused(number).calls.size == Int(is_unused(@given, @roads, number))
+      flag_unused(number).calls.size == Int(is_unused(@given, @roads, @named, number))
     }
   }
 
