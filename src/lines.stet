@@ -25,10 +25,10 @@ pub table Problem | message: LogLine {
 
 pub data BadLine { file: Text, line_number: Int, problem: Problem }
 
-// Only an OpenStreetMap file has tags.
+// Only an OpenStreetMap file has tags and classes.
 pub data Point { number: Int, position: Position, is_tagged: Bool = false }
 
-pub data Road { number: Int, points: List<Int> }
+pub data Road { number: Int, points: List<Int>, class: Text? = none }
 
 // Where CR alone ends the lines, they all come as one, which could pass for a road or a comment.
 pub fn check_is_one_line(line: [u8]) {

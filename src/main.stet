@@ -106,12 +106,14 @@ fn main() -> u8 {
   }
 
   // The summary that's printed is the survey's own.
-  claim before report.summary_lines(printed) { Survey.finish returned printed }
+  claim before report.region_table(printed) { Survey.finish returned printed }
+  claim before report.count_lines(printed) { Survey.finish returned printed }
 
   options = cli.read<Options>("roadtotals") catch e { return cli.report(e) }
   io.with_stdout(print => {
     summary = run(options, finding => list_finding(finding, options, print))
-    print(report.summary_lines(summary))
+    print(report.region_table(summary))
+    print(report.count_lines(summary))
   }) catch e {
     return match e {
       BadLine(bad) => {

@@ -4,6 +4,8 @@ import ./shapes { total_name }
 import ./survey { Finding, Summary }
 import ./totals { Total }
 
+const all_classes = "(all)"
+
 pub fn finding_line(finding: Finding) -> Text {
   match finding {
     :conflict(line_number, point, kept) => {
@@ -21,9 +23,10 @@ pub fn finding_line(finding: Finding) -> Text {
   }
 }
 
-pub fn summary_lines(summary: Summary) -> Text {
+// The lines below the table.
+pub fn count_lines(summary: Summary) -> Text {
   """
-    {region_table(summary)}
+
     roads: {summary.counts.roads}
     roads with missing points: {summary.counts.broken_roads}
     repeated roads: {summary.counts.repeated_roads}
@@ -39,7 +42,7 @@ pub fn summary_lines(summary: Summary) -> Text {
 }
 
 // The row for (outside), which is the first region, goes below the named ones.
-fn region_table(summary: Summary) -> Text {
+pub fn region_table(summary: Summary) -> Text {
   var rows: List<List<Text>> = [["region", "segments", "metres"]]
   for (name, total) in summary.by_region { rows.push(row(name, total)) }
   rows[1..].rotate_left(1)
@@ -47,9 +50,50 @@ fn region_table(summary: Summary) -> Text {
   unicode.format_table(rows, [:left, :right, :right])
 }
 
-fn row(name: Str, total: Total) -> List<Text> {
-  [name, "{total.segments}", "{total.mm / 1000}.{Int(total.mm % 1000).zero_pad(3)}"]
+fn row(name: Str, total: Total) -> List<Text> { [name, "{total.segments}", metres(total)] }
+
+fn metres(total: Total) -> Text { "{total.mm / 1000}.{Int(total.mm % 1000).zero_pad(3)}" }
+
+// This table can have dozens of rows for each region, so each is printed as soon as it's made.
+pub fn print_class_table<E>(summary: Summary, print: fn([u8]) fails E) {
+  var widths = [0; 4]
+  each_class_row(summary, cells => {
+    for i, cell in cells { widths[i] = max(widths[i], unicode.display_width(cell)) }
+  })
+
+  each_class_row(summary, cells => {
+    print("{unicode.pad_end(cells[0], widths[0])}  {cells[1].pad_end(widths[1])}  ")
+    print("{cells[2].pad_start(widths[2])}  {cells[3].pad_start(widths[3])}\n")
+  })
 }
+
+fn each_class_row<E>(summary: Summary, handle: fn([Text; 4]) fails E) {
+  classes = summary.by_class.overall
+  cells = summary.by_class.cells
+  var cells_in = List.filled_by(summary.by_region.size, _ => List<u32>())
+  for at in 0..cells.size { cells_in[cells.key_at(at).region].push(u32(at)) }
+
+  handle(["region", "class", "segments", "metres"])
+  for place in 1..=summary.by_region.size {
+    region = place % summary.by_region.size  // This puts (outside) last.
+    name = shown_name(summary.by_region[region].0)
+    handle(class_row(name, all_classes, summary.by_region[region].1))
+    var own =
+      cells_in[region].map(at => (classes.key_at(cells.key_at(at).class), cells.value_at(at)))
+    own.sort_by(((class, _)) => class[..])
+    for (class, total) in own { handle(class_row(name, class, total)) }
+  }
+
+  handle(class_row(total_name, all_classes, summary.overall))
+  for class in classes.keys().sorted() { handle(class_row(total_name, class, classes[class])) }
+}
+
+fn class_row(region: Str, class: Str, total: Total) -> [Text; 4] {
+  [region, class, "{total.segments}", metres(total)]
+}
+
+// The name as the other table has it, without the characters that could upset a terminal.
+fn shown_name(name: Str) -> Text { unicode.format_table([[name]], []).trim_suffix("\n") }
 
 fn bytes_per_point(summary: Summary) -> Text {
   if summary.points == 0 { return "n/a" }

@@ -1,4 +1,5 @@
 // One run's work: it takes all of the points and then the roads, and passes on each fault it finds.
+import ./classes { ClassTotals }
 import ./earth { Position }
 import ./lines { Point, Road }
 import ./points { Points }
@@ -26,6 +27,7 @@ pub data Counts {
 pub data Summary {
   by_region: List<(Text, Total)>,
   overall: Total,
+  by_class: ClassTotals,
   counts: Counts,
   points: Size,
   slots: Int,
@@ -187,7 +189,7 @@ pub fn Survey.add_road(edit self, line_number: Int, road: Road) -> Finding? {
   @roads = proof_only(@roads + [road])
   stops = @points.visit(road.points)
   prove stops == stops_of(@given, road)
-  @totals.add_road(@regions, stops)
+  @totals.add_road(@regions, stops, road.class)
   if stops.all(stop => stop is not none) { return none }
   @counts.broken_roads += 1
   :missing(road.number, missing_points(road, stops))
@@ -239,6 +241,7 @@ pub fn Survey.finish<E>(take self, flag: fn(Finding) fails E) -> Summary {
   var summary = Summary {
     by_region: List.filled_by(@regions.names.size, i => (@regions.names[i], @totals.by_region[i])),
     overall: @totals.overall(),
+    by_class: (take @totals).into_classes(),
     counts: @counts,
     points: @points.count(),
     slots: @points.slot_count(),

@@ -1,4 +1,5 @@
 // The length of road in each region.
+import ./classes { ClassTotals }
 import ./earth { Position }
 import ./regions { Regions }
 import ./shapes
@@ -7,15 +8,20 @@ import ./shapes
 // gigabyte of very long segments.
 pub data Total { segments: Int = 0, mm: i128 = 0 }
 
-// It has an item for each of the regions' names.
-pub type Totals { pub readonly by_region: List<Total> }
+pub fn Total.add_segment(edit self, mm: Size) {
+  @segments += 1
+  @mm += mm
+}
+
+// `by_region` has an item for each of the regions' names.
+pub type Totals { pub readonly by_region: List<Total>, pub readonly by_class: ClassTotals }
 
 pub fn Totals.new(regions: Regions) -> Totals {
-  Totals { by_region: List.filled(regions.names.size, Total {}) }
+  Totals { by_region: List.filled(regions.names.size, Total {}), by_class: ClassTotals.new() }
 }
 
 // `stops` has the position of each of the road's points in order, or none where it's missing.
-pub fn Totals.add_road(edit self, regions: Regions, stops: [Position?]) {
+pub fn Totals.add_road(edit self, regions: Regions, stops: [Position?], class: Text? = none) {
   // A region gains just the segments whose ends are both present and whose midpoint it holds.
   claim @by_region.size == old @by_region.size
   claim every region in 0..@by_region.size {
@@ -41,9 +47,10 @@ pub fn Totals.add_road(edit self, regions: Regions, stops: [Position?]) {
       == (old @by_region).sum(total => total.segments) + whole_segments(stops[..i])
 
     if (stops[i - 1], stops[i]) is (some(from), some(to)) {
-      edit total = @by_region[regions.locate(earth.midpoint(from, to))]
-      total.segments += 1
-      total.mm += earth.distance_mm(from, to)
+      region = regions.locate(earth.midpoint(from, to))
+      mm = earth.distance_mm(from, to)
+      @by_region[region].add_segment(mm)
+      if class is some(name) { @by_class.add_segment(region, name, mm) }
     }
   }
 }
@@ -51,6 +58,8 @@ pub fn Totals.add_road(edit self, regions: Regions, stops: [Position?]) {
 pub fn Totals.overall(self) -> Total {
   Total { segments: @by_region.sum(total => total.segments), mm: @by_region.sum(total => total.mm) }
 }
+
+pub fn Totals.into_classes(take self) -> ClassTotals { take @by_class }
 
 pub spec fn whole_segments(stops: [Position?]) -> Int {
   if stops.size < 2 { return 0 }

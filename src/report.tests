@@ -1,0 +1,57 @@
+import ./lines { Road }
+import ./regions { Regions }
+import ./survey { Survey }
+
+// Point n is on the equator at n degrees east, and region i reaches from 2i to 2i + 2.
+fn summary_of(names: [Text], roads: [(Text, List<Int>)]) -> Summary {
+  outlines = List.filled_by(names.size, i => {
+    lines.parse_outline("{names[i]}: -1 {2 * i}, -1 {2 * i + 2}, 1 {2 * i + 2}, 1 {2 * i}")
+  })
+
+  var survey = Survey.new(Regions.new(outlines))
+  survey.add_points(List.filled_by(10, n => (n, lines.parse_point("{n} 0 {n}"))), _ => {})
+  for number, (class, points) in roads { _ = survey.add_road(1, Road { number, points, class }) }
+  survey.finish(_ => {})
+}
+
+fn class_table(summary: Summary) -> Text {
+  var printed = List<u8>()
+  print_class_table(summary, piece => printed.extend(piece))
+  printed.utf8_lossy()
+}
+
+test "a region has a row for each class with a segment there, in byte order" {
+  roads: List<(Text, List<Int>)> = [
+    ("path", [1, 2, 3]),
+    ("_", [0, 1]),
+    ("Z", [1, 1]),
+    ("has_no_segment", [1, 99, 2]),
+    ("(other)", [8, 9]),
+    ("path", [0, 1]),
+  ]
+  expect class_table(summary_of(["West", "East", "Empty"], roads)) == """
+    region     class    segments      metres
+    West       (all)           4  333585.240
+    West       Z               1       0.000
+    West       _               1  111195.080
+    West       path            2  222390.160
+    East       (all)           1  111195.080
+    East       path            1  111195.080
+    Empty      (all)           0       0.000
+    (outside)  (all)           1  111195.080
+    (outside)  (other)         1  111195.080
+    (total)    (all)           6  555975.400
+    (total)    (other)         1  111195.080
+    (total)    Z               1       0.000
+    (total)    _               1  111195.080
+    (total)    path            3  333585.240
+
+    """
+}
+
+test "both tables show and pad a region's name in the same way" {
+  name = each("\u{6771}\u{4eac}", "a\u{1b}[2J\tb", "a\u{200e}b\u{202e}c", "\u{1f1eb}\u{1f1ef}")
+  summary = summary_of([name, name.repeat(each(2, 5))], [])
+  plain = region_table(summary).lines()[1..].map(line => line.trim_suffix("       0   0.000"))
+  expect class_table(summary).lines()[1..].map(line => line.cut_text("(all)").0) == plain
+}
