@@ -21,6 +21,15 @@ pub table Problem | message: LogLine {
   doctype         | "a DOCTYPE isn't allowed"
   after_root      | "expected only spacing and comments after the root"
   doubled         | "an attribute is given twice"
+  bad_root        | "expected the root to be osm"
+  remark          | "the map may be incomplete, since it has a remark, which Overpass adds when it gives up"
+  late_node       | "nodes must come first, before any way or relation"
+  bad_node        | "expected the node to have an id, a lat and a lon"
+  bad_way         | "expected the way to have an id"
+  bad_nd          | "expected the nd to have a ref"
+  bad_tag         | "expected the tag to have a k and a v"
+  bad_member      | "expected the member to have a type and a ref"
+  empty_road      | "expected the road to have an nd"
 }
 
 pub data BadLine { file: Text, line_number: Int, problem: Problem }

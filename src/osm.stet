@@ -1,0 +1,147 @@
+// Reads an OpenStreetMap file: first its nodes, and then its ways and relations.
+import ./earth { Position }
+import ./lines { BadLine, Point, Problem, Road }
+import ./scanner { Scanner }
+import ./xml
+
+const other_class = "(other)"
+
+type Element = node | way | relation
+
+// `uses` has points that a relation names, or a way that isn't a road.
+pub type Item = road(line_number: Int, road: Road) | uses(points: List<Int>)
+
+// `current` is the element whose opening tag has just been read, or none once the root has closed.
+pub type Reader { markup: xml.Reader, current: Element? }
+
+pub fn Reader.open(take scanner: Scanner) -> Reader {
+  var markup = xml.Reader.open(scanner)
+  if markup.name() != "osm" { fail markup.refusal(:bad_root) }
+  current = next_element(edit markup)
+  Reader { markup, current }
+}
+
+// Calls `handle` with each node's line and point.
+pub fn Reader.each_point<E>(edit self, handle: fn(Int, Point) fails E) {
+  while @current == :node {
+    line_number = @markup.line_number()
+    point = point_of(@markup)
+    is_tagged = read_has_tag(edit @markup) catch BadLine(bad) {
+      handle(line_number, point)  // It came before the fault, and may be a conflict.
+      fail bad
+    }
+
+    handle(line_number, Point { ..point, is_tagged })
+    @current = next_element(edit @markup)
+  }
+}
+
+// Reads all of the file that's left after `each_point`.
+pub fn Reader.each_item<E>(edit self, handle: fn(Item) fails E) {
+  while @current is some(element) {
+    match element {
+      :node => fail @markup.refusal(:late_node)
+      :way => handle(read_way(edit @markup))
+      :relation => while next_member(edit @markup) is some(point) { handle(:uses([point])) }
+    }
+
+    @current = next_element(edit @markup)
+  }
+
+  @markup.finish()
+}
+
+// Opens the root's next child that isn't unknown or skipped.
+fn next_element(edit markup: xml.Reader) -> Element? {
+  while markup.next_child((name, _) => name is "id" | "lat" | "lon" | "action" | "visible") {
+    element: Element? = match markup.name() {
+      "node" => :node
+      "way" => :way
+      "relation" => :relation
+      "remark" => fail markup.refusal(:remark)
+      else => none
+    }
+
+    if element is not none and not is_skipped(markup) { return element }
+    markup.close()
+  }
+
+  none
+}
+
+fn is_skipped(markup: xml.Reader) -> Bool {
+  (action, visible) = (markup.attribute("action"), markup.attribute("visible"))
+  action is some("delete") or visible is some("false")
+}
+
+fn point_of(markup: xml.Reader) -> Point {
+  number = number_in(markup, "id", :bad_node)
+  latitude = required(markup, "lat", :bad_node)
+  longitude = required(markup, "lon", :bad_node)
+  position = Position.parse(latitude, longitude) else fail markup.refusal(:bad_position)
+  Point { number, position }
+}
+
+fn read_has_tag(edit markup: xml.Reader) -> Bool {
+  var has_tag = false
+  while markup.next_child((_, _) => false) {
+    if markup.name() == "tag" { has_tag = true }
+    markup.close()
+  }
+
+  has_tag
+}
+
+fn read_way(edit markup: xml.Reader) -> Item {
+  line_number = markup.line_number()
+  number = number_in(markup, "id", :bad_way)
+  var points = List<Int>(), class: Text? = none, is_area: Bool? = none
+  while markup.next_child(is_wanted_in_way) {
+    if markup.name() == "nd" {
+      points.push(number_in(markup, "ref", :bad_nd))
+    } else if markup.name() == "tag" {
+      key = required(markup, "k", :bad_tag)
+      if key == "highway" and class is none { class = class_of(required(markup, "v", :bad_tag)) }
+      if key == "area" and is_area is none { is_area = required(markup, "v", :bad_tag) == "yes" }
+    }
+
+    markup.close()
+  }
+
+  if class is none or is_area == true { return :uses(points) }
+  if points.is_empty() { fail BadLine { ..markup.refusal(:empty_road), line_number } }
+  :road(line_number, Road { number, points, class })
+}
+
+// A tag's value isn't even held, if its key comes first and shows that it doesn't matter.
+fn is_wanted_in_way(name: [u8], earlier: xml.Attributes) -> Bool {
+  name is "ref" | "k"
+    or (name == "v" and earlier.first_value("k") is none | some("highway" | "area"))
+}
+
+fn class_of(value: [u8]) -> Text {
+  is_plain = not value.is_empty() and value.all(c => c.is_letter() or c.is_digit() or c == '_')
+  if is_plain { value.utf8_lossy() } else { other_class }
+}
+
+// Returns the relation's next member that's a node.
+fn next_member(edit markup: xml.Reader) -> Int? {
+  while markup.next_child((name, _) => name is "type" | "ref") {
+    is_node = markup.name() == "member" and required(markup, "type", :bad_member) == "node"
+    point = if is_node { number_in(markup, "ref", :bad_member) } else { none }
+    markup.close()
+    if is_node { return point }
+  }
+
+  none
+}
+
+fn required(markup: xml.Reader, name: [u8], if_missing: Problem) -> [u8] {
+  from markup
+
+  markup.attribute(name) else fail markup.refusal(if_missing)
+}
+
+fn number_in(markup: xml.Reader, name: [u8], if_missing: Problem) -> Int {
+  required(markup, name, if_missing).to_int() else fail markup.refusal(:bad_number)
+}
