@@ -1,10 +1,13 @@
 // roadtotals POINTS ROADS REGIONS
+// roadtotals --osm MAP REGIONS
 //
-// Reads each file once, a line at a time, so that only the tables have to fit in memory.
+// Reads each file once, a line or a tag at a time, so that only the tables have to fit in memory.
 import cli
 import io
 import system
 import ./lines { BadLine }
+import ./osm
+import ./scanner { Scanner }
 import ./shapes { Outline }
 import ./regions { Regions }
 import ./report
@@ -12,15 +15,37 @@ import ./sparse
 import ./survey { Finding, Summary, Survey }
 
 // Adds up the length of mapped roads by region, and reports faults in the map.
-data Options {
-  points: cli.File,   // lines of NUMBER LATITUDE LONGITUDE
-  roads: cli.File,    // lines of NUMBER POINT POINT...
-  regions: cli.File,  // lines of NAME: LATITUDE LONGITUDE, LATITUDE LONGITUDE, ...
-  summary: Bool,      // count the faults, but don't list them
+// The files are POINTS ROADS REGIONS, or with --osm, MAP REGIONS.
+// POINTS           lines of NUMBER LATITUDE LONGITUDE
+// ROADS            lines of NUMBER POINT POINT...
+// MAP              OpenStreetMap XML
+// REGIONS          lines of NAME: LATITUDE LONGITUDE, LATITUDE LONGITUDE, ...
+data Arguments {
+  files: List<cli.File>,
+  osm: Bool,      // read MAP, and total each class of road
+  summary: Bool,  // count the faults, but don't list them
 }
 
-Options is cli.Cli {
-  points as "POINTS", roads as "ROADS", regions as "REGIONS", summary as "-s --summary"
+Arguments is cli.Cli { files as "FILE", summary as "-s --summary" }
+
+type MapFiles = plain(points: cli.File, roads: cli.File) | osm(cli.File)
+type Options { map: MapFiles, regions: cli.File, summary: Bool }
+
+fn read_options() -> Options {
+  given = cli.read<Arguments>("roadtotals")
+  files = given.files
+  count = if given.osm { 2 } else { 3 }
+  if files.size != count {
+    amount: Literal = if files.size < count { "few" } else { "many" }
+    names: Literal = if given.osm { "MAP REGIONS" } else { "POINTS ROADS REGIONS" }
+    fail cli.invalid("roadtotals", "too {amount} arguments for {names}: expected {count}")
+  }
+
+  Options {
+    map: if given.osm { :osm(files[0]) } else { :plain(files[0], files[1]) },
+    regions: files[count - 1],
+    summary: given.summary,
+  }
 }
 
 // Calls `handle` with the number and the bytes of each line that isn't blank or a comment.
@@ -53,6 +78,31 @@ fn read_regions(file: cli.File) -> Regions {
   map
 }
 
+type MapReader = plain(points: cli.File, roads: cli.File) | osm(osm.Reader)
+
+fn MapReader.open(files: MapFiles) -> MapReader {
+  match files {
+    :plain(points, roads) => :plain(points, roads)
+    :osm(file) => :osm(osm.Reader.open(Scanner.new(file.text(), io.reader(file.path()))))
+  }
+}
+
+fn MapReader.each_point(edit self, handle: fn(Int, lines.Point) fails io.Error) {
+  match edit self {
+    :plain(points, _) =>
+      each_line(points, (number, line) => handle(number, lines.parse_point(line)))
+    :osm(reader) => reader.each_point(handle)
+  }
+}
+
+fn MapReader.each_item(edit self, handle: fn(osm.Item) fails io.Error) {
+  match edit self {
+    :plain(_, roads) =>
+      each_line(roads, (number, line) => handle(:road(number, lines.parse_road(line))))
+    :osm(reader) => reader.each_item(handle)
+  }
+}
+
 fn run(options: Options, flag: fn(Finding) fails io.Error) -> Summary {
   // Every road that's read goes to the survey.
   claim after lines.parse_road returned road { Survey.add_road(road: road) called }
@@ -61,13 +111,13 @@ fn run(options: Options, flag: fn(Finding) fails io.Error) -> Summary {
   claim before Survey.new(given) { read_regions returned given }
 
   var survey = Survey.new(read_regions(options.regions))
+  var map = MapReader.open(options.map)
   var batch = List<(Int, lines.Point)>()
   spec var parsed = List<lines.Point>()
-  each_line(options.points, (line_number, line) => {
+  map.each_point((line_number, point) => {
     invariant survey.has_only_points()
     invariant survey.given + batch.map(each => each.1) == parsed
 
-    point = lines.parse_point(line)
     spec parsed += [point]
     batch.push((line_number, point))
     if batch.size == sparse.prefetch_batch {
@@ -84,8 +134,9 @@ fn run(options: Options, flag: fn(Finding) fails io.Error) -> Summary {
   // Batching loses no point, and keeps their order, which decides each conflict.
   prove survey.given == parsed
 
-  each_line(options.roads, (line_number, line) => {
-    if survey.add_road(line_number, lines.parse_road(line)) is some(finding) { flag(finding) }
+  map.each_item(item => match item {
+    :road(line_number, road) => if survey.add_road(line_number, road) is some(found) { flag(found) }
+    :uses(points) => survey.mark_used(points)
   })
 
   survey.finish(flag)
@@ -107,12 +158,17 @@ fn main() -> u8 {
 
   // The summary that's printed is the survey's own.
   claim before report.region_table(printed) { Survey.finish returned printed }
+  claim before report.print_class_table(printed, _) { Survey.finish returned printed }
   claim before report.count_lines(printed) { Survey.finish returned printed }
 
-  options = cli.read<Options>("roadtotals") catch e { return cli.report(e) }
+  options = read_options() catch e { return cli.report(e) }
   io.with_stdout(print => {
     summary = run(options, finding => list_finding(finding, options, print))
-    print(report.region_table(summary))
+    match options.map {
+      :plain(_, _) => print(report.region_table(summary))
+      :osm(_) => report.print_class_table(summary, print)
+    }
+
     print(report.count_lines(summary))
   }) catch e {
     return match e {

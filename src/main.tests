@@ -435,3 +435,270 @@ test "no region is lost for want of a line end" (
     }
   })
 }
+
+const two_cells = "West: 0 0, 0 1, 1 1, 1 0\nEast: 0 1, 0 2, 1 2, 1 1\n"
+
+fn run_on_osm(map: [u8], regions: [u8] = two_cells, flags: Str = "") -> CommandResult {
+  write_file("map.osm", map)
+  write_file("regions", regions)
+  run_command("{flags} --osm map.osm regions")
+}
+
+test "each class of road gets its own rows" with scenarios {
+  map = """
+    <?xml version="1.0" encoding="UTF-8"?>
+    <osm version="0.6">
+     <bounds minlat="0" minlon="0" maxlat="1" maxlon="3"/>
+     <node id="1" lat="0.5" lon="0.7"/>
+     <node id="2" lat="0.5" lon="0.9"/>
+     <node id="3" lat="0.5" lon="1.2"/>
+     <node id="4" lat="0.51" lon="0.7"/>
+     <node id="5" lat="0.5" lon="3"/>
+     <way id="10">
+      <nd ref="1"/>
+      <nd ref="2"/>
+      <nd ref="3"/>
+      <tag k="highway" v="primary"/>
+     </way>
+     <way id="11"><tag k="highway" v="footway"/><nd ref="1"/><nd ref="4"/></way>
+     <way id="12"><nd ref="3"/><nd ref="5"/><tag k="highway" v="track;path"/></way>
+    </osm>
+
+    """
+  stdout = """
+    region     class    segments      metres
+    West       (all)           2   23350.120
+    West       footway         1    1111.951
+    West       primary         1   22238.169
+    East       (all)           1   33357.254
+    East       primary         1   33357.254
+    (outside)  (all)           1  200143.523
+    (outside)  (other)         1  200143.523
+    (total)    (all)           4  256850.897
+    (total)    (other)         1  200143.523
+    (total)    footway         1    1111.951
+    (total)    primary         2   55595.423
+
+    roads: 3
+    roads with missing points: 0
+    repeated roads: 0
+    points: 5
+    unused points: 0
+    conflicting lines: 0
+    bytes for road numbers: 49168
+    slots for points: 64
+    bytes for points: 81936
+    bytes per point: 16387.20
+
+    """
+  with_tool(() => { expect run_on_osm(map) == CommandResult { stdout } })
+}
+
+test "a point with a tag, or in any way or relation, is used" with scenarios {
+  map = """
+    <osm>
+     <node id="1" lat="0.1" lon="0.1"/>
+     <node id="2" lat="0.1" lon="0.2"/>
+     <node id="3" lat="0.2" lon="0.2"/>
+     <node id="4" lat="0.3" lon="0.3"><tag k="highway" v="bus_stop"/></node>
+     <node id="5" lat="0.4" lon="0.4"/>
+     <node id="6" lat="0.5" lon="0.5"/>
+     <way id="10"><nd ref="2"/><nd ref="3"/><nd ref="99"/><tag k="building" v="yes"/></way>
+     <relation id="1"><member type="node" ref="5" role="label"/><member type="way" ref="6" role=""/><member type="node" ref="98" role=""/></relation>
+     <way id="11"><nd ref="1"/><nd ref="2"/><nd ref="1"/><tag k="highway" v="pedestrian"/><tag k="area" v="yes"/></way>
+     <way id="10"><nd ref="1"/><nd ref="2"/><tag k="area" v="no"/><tag k="highway" v="service"/></way>
+    </osm>
+
+    """
+  stdout = """
+    unused: point 6
+    region     class    segments     metres
+    West       (all)           1  11119.491
+    West       service         1  11119.491
+    East       (all)           0      0.000
+    (outside)  (all)           0      0.000
+    (total)    (all)           1  11119.491
+    (total)    service         1  11119.491
+
+    roads: 1
+    roads with missing points: 0
+    repeated roads: 0
+    points: 6
+    unused points: 1
+    conflicting lines: 0
+    bytes for road numbers: 16400
+    slots for points: 64
+    bytes for points: 98320
+    bytes per point: 16386.67
+
+    """
+  with_tool(() => { expect run_on_osm(map) == CommandResult { stdout } })
+}
+
+test "an OpenStreetMap file's faults are listed, leaving deleted elements aside" with scenarios {
+  map = """
+    <osm>
+     <node id="1" lat="0.1" lon="0.1"/>
+     <node id="2" lat="0.1" lon="0.2"/>
+     <node id="2"
+       lat="0.9" lon="0.2"/>
+     <node id="3" visible="false"/>
+     <way id="10" action="delete"><nd ref="1"/><nd ref="5"/><tag k="highway" v="path"/></way>
+     <node id="-4" action="modify" lat="0.1" lon="1.4"/>
+     <node id="5" lat="0.1" lon="1.5"/>
+     <way id="10"><nd ref="1"/><nd ref="2"/><nd ref="3"/><nd ref="-4"/><tag k="highway" v="residential"/></way>
+     <way id="10"><nd ref="-4"/><nd ref="5"/><tag k="highway" v="motorway"/></way>
+     <way id="11"><nd ref="3"/><nd ref="-4"/><tag k="highway" v="track"/></way>
+    </osm>
+
+    """
+  stdout = """
+    conflict: point 2 stays at 0.1000000 0.2000000, but line 4 has 0.9000000 0.2000000
+    missing: road 10 lacks point 3
+    repeat: road 10 is on line 10, so line 11 is skipped
+    missing: road 11 lacks point 3
+    unused: point 5
+    region     class        segments     metres
+    West       (all)               1  11119.491
+    West       residential         1  11119.491
+    East       (all)               0      0.000
+    (outside)  (all)               0      0.000
+    (total)    (all)               1  11119.491
+    (total)    residential         1  11119.491
+
+    roads: 2
+    roads with missing points: 2
+    repeated roads: 1
+    points: 4
+    unused points: 1
+    conflicting lines: 1
+    bytes for road numbers: 32784
+    slots for points: 64
+    bytes for points: 65552
+    bytes per point: 16388.00
+
+    """
+  with_tool(() => { expect run_on_osm(map) == CommandResult { stdout } })
+}
+
+test "a whole map may be on one line" with scenarios {
+  map = """
+    \u{feff}<?xml version='1.0'?><!-- <node id="9" lat="0" lon="0"/> -->
+    <osm><note>Maps &amp; more</note><extra><node id="8" lat="0" lon="0"/></extra>
+    <node lon='1.1' uid='7' user='a > "b"' lat = '0.1' id='1'></node>
+    <node id="2" lat="0.2" lon="1.1" /><node id="3" lat="0" lon="0"/>
+    <way id='5'><nd ref='1'/><tag v='living&#95;street' k='highway'/>
+    <!-- <nd ref='3'/> --><nd ref='2'/><tag k='highway' v='path'/>
+    <tag k='name' v='Straße &lt;1&gt;'/></way></osm><!-- end -->
+    """
+  stdout = """
+    region     class          segments     metres
+    West       (all)                 0      0.000
+    East       (all)                 1  11119.508
+    East       living_street         1  11119.508
+    (outside)  (all)                 0      0.000
+    (total)    (all)                 1  11119.508
+    (total)    living_street         1  11119.508
+
+    roads: 1
+    roads with missing points: 0
+    repeated roads: 0
+    points: 3
+    unused points: 1
+    conflicting lines: 0
+    bytes for road numbers: 16400
+    slots for points: 64
+    bytes for points: 49168
+    bytes per point: 16389.33
+
+    """
+  with_tool(() => {
+    expect run_on_osm(map.replace("\n", ""), flags: "--summary") == CommandResult { stdout }
+  })
+}
+
+test "a map that's cut short is refused" with scenarios {
+  map = """
+    <osm>
+     <node id="1" lat="0.1" lon="0.1"/>
+     <node id="2" lat="0.1" lon="0.2"/>
+     <way id="10"><nd ref="1"/><nd ref="2"/><nd ref="3"/><tag k="highway" v="primary"/></way>
+
+    """
+  with_tool(() => {
+    expect run_on_osm(map) == CommandResult {
+      exit_code: 1,
+      stdout: "missing: road 10 lacks point 3\n",
+      stderr: "roadtotals: map.osm:4: the map is cut short, since the file ends before its root closes\n",
+    }
+  })
+}
+
+test "a map with a remark is refused" with scenarios {
+  map = """
+    <osm>
+     <node id="1" lat="0.1" lon="0.1"/>
+     <remark> runtime error: Query timed out </remark>
+    </osm>
+
+    """
+  with_tool(() => {
+    expect run_on_osm(map) == CommandResult {
+      exit_code: 1,
+      stderr: "roadtotals: map.osm:3: the map may be incomplete, since it has a remark, "
+        + "which Overpass adds when it gives up\n",
+    }
+  })
+}
+
+test "a node after a way is refused" with scenarios {
+  map = """
+    <osm>
+     <node id="1" lat="0.1" lon="0.1"/>
+     <way id="10"><nd ref="1"/><nd ref="2"/><tag k="barrier" v="fence"/></way>
+     <node id="2" lat="0.1" lon="0.2"/>
+    </osm>
+
+    """
+  with_tool(() => {
+    expect run_on_osm(map) == CommandResult {
+      exit_code: 1,
+      stderr: "roadtotals: map.osm:4: nodes must come first, before any way or relation\n",
+    }
+  })
+}
+
+test "a second root is refused" with scenarios {
+  map = """
+    <osm>
+     <node id="1" lat="0.1" lon="0.1"/>
+     <node id="1" lat="0.2" lon="0.1"/>
+    </osm>
+    <osm>
+     <node id="2" lat="0.1" lon="0.2"/>
+    </osm>
+
+    """
+  with_tool(() => {
+    expect run_on_osm(map) == CommandResult {
+      exit_code: 1,
+      stdout: "conflict: point 1 stays at 0.1000000 0.1000000, but line 3 has 0.2000000 0.1000000\n",
+      stderr: "roadtotals: map.osm:5: expected only spacing and comments after the root\n",
+    }
+  })
+}
+
+test "--osm is a flag like any other, and decides how many files are needed" with scenarios {
+  with_tool(() => {
+    expected = run_on_osm("<osm><node id='1' lat='0' lon='0'/></osm>", flags: "-s")
+    expect expected.exit_code == 0
+    expect run_command("--osm --summary map.osm regions") == expected
+    expect run_command("map.osm regions -s --osm") == expected
+    expect run_command("--osm map.osm regions regions").exit_code == 2
+    expect run_command("--osm x regions")
+      == CommandResult { exit_code: 2, stderr: "roadtotals: \"x\": no such file or folder\n" }
+    for args in ["map.osm regions", "-- --osm regions"] {
+      expect run_command(args).stderr.contains("too few arguments for POINTS ROADS REGIONS")
+    }
+  })
+}
