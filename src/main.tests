@@ -702,3 +702,153 @@ test "--osm is a flag like any other, and decides how many files are needed" wit
     }
   })
 }
+
+// Each is a way's tags, and the class that they give it if it's a road.
+table Tagging | tags: Str                     | class: Str? {
+  path        | "<tag k='highway' v='path'/>" | "path"
+  trunk       | "<tag v='Trunk' k='highway'/><tag k='highway' v='path'/>" | "Trunk"
+  mixed       | "<tag k='area' v='no'/><tag k='highway' v='path;track'/>" | "(other)"
+  square      | "<tag k='highway' v='path'/><tag k='area' v='yes'/>" | none
+  building    | "<tag k='building' v='yes'/>" | none
+}
+
+table State | attribute: Str    | is_skipped: Bool {
+  plain     | ""                | false
+  modified  | "action='modify'" | false
+  visible   | "visible='true'"  | false
+  deleted   | "action='delete'" | true
+  hidden    | "visible='false'" | true
+}
+
+data Node { state: State, number: Number, x: Degrees, is_tagged: Bool }
+data Way { number: Number, first: Number, tagging: Tagging, rest: List<Number> }
+type Later = way(Way) | relation(members: List<(Bool, Number)>)
+
+fn Node.text(self) -> Text {
+  rest = if @is_tagged { "><tag k='a' v='b'/></node>" } else { "/>" }
+  "<node lon='{@x}' id='{@number}' {@state.attribute} lat='0'{rest}"
+}
+
+fn Later.text(self, state: State) -> Text {
+  match self {
+    :way(way) => {
+      "<way id='{way.number}' {state.attribute}><nd ref='{way.first}'/>{way.tagging.tags}"
+        + "{way.rest.map(number => "<nd ref='{number}'/>").join("")}</way>"
+    }
+    :relation(members) => {
+      inside = members.map(((is_node, number)) => {
+        "<member type='{if is_node { "node" } else { "way" }}' ref='{number}'/>"
+      })
+
+      "<relation {state.attribute}>{inside.join("")}</relation>"
+    }
+  }
+}
+
+// The plain model gives the report, and a class's rows are those of its roads by themselves.
+// Every element is on line 1.
+fn model_osm_report(nodes: [Node], later: [Later]) -> List<Text> {
+  var used = nodes.filter(node => node.is_tagged).map(node => node.number)
+  var roads = List<(Number, List<Number>)>(), by_class = Map<Text, List<(Number, List<Number>)>>()
+  for element in later {
+    match element {
+      :relation(members) => used += members.filter(member => member.0).map(member => member.1)
+      :way(way) => {
+        road = (way.number, [way.first] + way.rest)
+        if way.tagging.class is some(class) {
+          if roads.all(earlier => earlier.0 != road.0) {
+            by_class.get_or_insert(class, []).push(road)
+          }
+
+          roads.push(road)
+        } else {
+          used += road.1
+        }
+      }
+    }
+  }
+
+  points = nodes.map(node => (node.number, node.x))
+  var out = List<Text>()
+  for line in model_report(points, roads) {
+    words = line.words().list()
+    match words {
+      ["unused:", _, number] => if used.all(other => "{other}" != number) { out.push(line) }
+      ["unused", ..] => out.push("unused points: {out.count(each => each.starts_with("unused:"))}")
+      ["region", ..] => out.push("region class segments metres")
+      ["A" | "B" | "(outside)" | "(total)", ..] => {
+        out.push(line.replace_first(" ", " (all) "))
+        for class in by_class.keys().sorted() {
+          for row in model_report(points, by_class[class]) {
+            if row.starts_with(words[0]) and not row.contains(" 0 ") {
+              out.push(row.replace_first(" ", " {class} "))
+            }
+          }
+        }
+      }
+      ["conflict:", ..] => out.push("{line.cut(',').0}, but line 1 {words.last_items(3).join(" ")}")
+      ["repeat:", _, road, ..] => out.push("repeat: road {road} is on line 1, so line 1 is skipped")
+      else => out.push(line)
+    }
+  }
+
+  out
+}
+
+test "an OpenStreetMap file's report matches a plain model" (
+  nodes: List<Node>,
+  later: List<(State, Later)>,
+) with scenarios {
+  elements = nodes.map(node => node.text()) + later.map(((state, each)) => each.text(state))
+  expected = model_osm_report(
+    nodes.filter(node => not node.state.is_skipped),
+    later.filter(each => not each.0.is_skipped).map(each => each.1),
+  )
+  with_tool(() => {
+    result = run_on_osm("<osm>{elements.join("")}</osm>", model_regions)
+    expect result.exit_code == 0 and result.stderr == ""
+    before_memory = result.stdout.cut_text("bytes for road numbers").0
+    expect before_memory.lines().map(line => line.words().list().join(" ")) == expected
+  })
+}
+
+const sample_map = """
+  \u{feff}<?xml version="1.0"?><osm><!-- </osm> -->
+  <node id="1" lat="0" lon="0"/><node id="2" lat="0" lon="0"/><osm></osm>
+  <node id="1" lat="0" lon="1"><tag k="\u{20ac}" v="&amp;"/></node>
+  <way id="7"><nd ref="1"/><nd ref="9"/><tag k="highway" v="path"/></way>
+  <relation><member type="node" ref="1"/></relation>
+  </osm>
+  """
+
+test "a map that's cut anywhere gives the faults before the cut, and no totals" with scenarios {
+  with_tool(() => {
+    expect run_on_osm(sample_map).exit_code == 0
+    for size in 0..sample_map.size {
+      start = sample_map.bytes[..size]
+      var stdout = ""
+      if start.contains(`lon="1">`) {
+        stdout.add(
+          "conflict: point 1 stays at 0.0000000 0.0000000, but line 3 has 0.0000000 1.0000000\n"
+        )
+      }
+
+      if start.contains("</way>") { stdout.add("missing: road 7 lacks point 9\n") }
+      stderr = "roadtotals: map.osm:{max(start.lines().size, 1)}: "
+        + "the map is cut short, since the file ends before its root closes\n"
+      expect run_on_osm(start) == CommandResult { exit_code: 1, stdout, stderr }
+    }
+  })
+}
+
+test "a damaged OpenStreetMap file is either reported on or refused" (position: u16, byte: u8?)
+    with scenarios {
+  var map = copy sample_map.bytes
+  index = Int(position) % map.size
+  if byte is some(new) { map[index] = new } else { map.remove(index) }
+  with_tool(() => {
+    result = run_on_osm(map)
+    expect result.exit_code == if result.stdout.contains("(total)") { 0 } else { 1 }
+    expect result.stderr.is_empty() == (result.exit_code == 0)
+  })
+}
