@@ -9,10 +9,51 @@ pub type ClassTotals {
   pub readonly overall: Map<Text, Total>,
   pub readonly cells: Map<Cell, Total>,
 }
+  claim every cell, total in @cells { cell.class < @overall.size and total.segments > 0 }
+  claim every _, total in @overall { total.segments > 0 }
+  // A class's regions add up to its total.
+  claim every class, row in @overall.entry_list() {
+    row.value.segments == @segments_of_class(class) and row.value.mm == @mm_of_class(class)
+  }
+
+pub spec fn ClassTotals.total_of(self, region: Int, class: Text) -> Total {
+  position = @overall.position(class) else return Total {}
+  (some(row), some(column)) = (u32.of(region), u32.of(position)) else return Total {}
+  @cells.get(Cell { region: row, class: column }) else Total {}
+}
+
+spec fn ClassTotals.segments_of_class(self, class: Int) -> Int {
+  @cells.entry_list().sum(cell => if cell.key.class == class { cell.value.segments } else { 0 })
+}
+
+spec fn ClassTotals.mm_of_class(self, class: Int) -> Int {
+  @cells.entry_list().sum(cell => if cell.key.class == class { cell.value.mm } else { 0 })
+}
+
+pub spec fn ClassTotals.segments_in(self, region: Int) -> Int {
+  @cells.entry_list().sum(cell => if cell.key.region == region { cell.value.segments } else { 0 })
+}
+
+pub spec fn ClassTotals.mm_in(self, region: Int) -> Int {
+  @cells.entry_list().sum(cell => if cell.key.region == region { cell.value.mm } else { 0 })
+}
 
 pub fn ClassTotals.new() -> ClassTotals { ClassTotals { overall: Map(), cells: Map() } }
 
 pub fn ClassTotals.add_segment(edit self, region: Size, class: Text, mm: Size) {
+  // The segment counts toward this class in this region, and toward no other.
+  claim @total_of(region, class).segments == (old self).total_of(region, class).segments + 1
+    and @total_of(region, class).mm == (old self).total_of(region, class).mm + mm
+  claim every other: Int, name: Text {
+    (other == region and name == class)
+      or @total_of(other, name) == (old self).total_of(other, name)
+  }
+
+  claim every other: Int {
+    @segments_in(other) == (old self).segments_in(other) + Int(other == region)
+      and @mm_in(other) == (old self).mm_in(other) + (if other == region { mm } else { 0 })
+  }
+
   position = @overall.position_or_insert(class, Total {})
   @overall.value_at(position).add_segment(mm)
   @cells.get_or_insert(Cell { region: u32(region), class: u32(position) }, Total {}).add_segment(mm)

@@ -64,6 +64,10 @@ pub type Survey {
     is_total(total, @regions, region, @given, @roads)
   }
   claim @totals.by_region.sum(total => total.segments) == whole_segments(@given, @roads)
+  claim every region, total in @totals.by_region {
+    are_classes(@totals.by_class, @regions, region, @given, @roads)
+      and classes_add_up(@totals.by_class, region, total, @roads)
+  }
   claim every method { identical(@regions, old @regions) }
 
 spec fn first_position(given: [Point], number: Int) -> Position? {
@@ -97,6 +101,31 @@ spec fn stops_of(given: [Point], road: Road) -> [Position?] {
 spec fn is_total(total: Total, map: Regions, region: Int, given: [Point], roads: [Road]) -> Bool {
   total.segments == roads.sum(road => segments_in(map, region, stops_of(given, road)))
     and total.mm == roads.sum(road => mm_in(map, region, stops_of(given, road)))
+}
+
+// Each class's total in this region is that of the roads which have the class.
+spec fn are_classes(
+  by_class: ClassTotals,
+  map: Regions,
+  region: Int,
+  given: [Point],
+  roads: [Road],
+) -> Bool {
+  every class: Text {
+    is_total(
+      by_class.total_of(region, class),
+      map,
+      region,
+      given,
+      roads.filter(road => road.class == class),
+    )
+  }
+}
+
+// Plain files have no classes to add up.
+spec fn classes_add_up(by_class: ClassTotals, region: Int, total: Total, roads: [Road]) -> Bool {
+  roads.any(road => road.class is none)
+    or (by_class.segments_in(region) == total.segments and by_class.mm_in(region) == total.mm)
 }
 
 // How often a road has two numbers side by side that were both given.
@@ -227,6 +256,13 @@ pub fn Survey.finish<E>(take self, flag: fn(Finding) fails E) -> Summary {
   claim if succeeds {
     result.overall.segments == whole_segments(@given, @roads)
       and result.overall.mm == result.by_region.sum(row => row.1.mm)
+  }
+
+  claim if succeeds {
+    every region, row in result.by_region {
+      are_classes(result.by_class, @regions, region, @given, @roads)
+        and classes_add_up(result.by_class, region, row.1, @roads)
+    }
   }
 
   claim if succeeds { result.points == distinct_numbers(@given) }

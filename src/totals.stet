@@ -34,6 +34,9 @@ pub fn Totals.add_road(edit self, regions: Regions, stops: [Position?], class: T
   claim @by_region.sum(total => total.segments)
     == (old @by_region).sum(total => total.segments) + whole_segments(stops)
 
+  // The road's class gains what each region does, and no other class gains anything.
+  claim @is_gain_in_class(old self, class)
+
   if stops.is_empty() { return }
   for i in 1..stops.size {
     invariant every region in 0..@by_region.size {
@@ -45,6 +48,8 @@ pub fn Totals.add_road(edit self, regions: Regions, stops: [Position?], class: T
 
     invariant @by_region.sum(total => total.segments)
       == (old @by_region).sum(total => total.segments) + whole_segments(stops[..i])
+
+    invariant @is_gain_in_class(old self, class)
 
     if (stops[i - 1], stops[i]) is (some(from), some(to)) {
       region = regions.locate(earth.midpoint(from, to))
@@ -60,6 +65,24 @@ pub fn Totals.overall(self) -> Total {
 }
 
 pub fn Totals.into_classes(take self) -> ClassTotals { take @by_class }
+
+pub spec fn Totals.is_gain_in_class(self, before: Totals, class: Text?) -> Bool {
+  @by_region.size == before.by_region.size and every region in 0..@by_region.size {
+    segments = @by_region[region].segments - before.by_region[region].segments
+    mm = @by_region[region].mm - before.by_region[region].mm
+    (class is none
+        or (@by_class.segments_in(region) == before.by_class.segments_in(region) + segments
+          and @by_class.mm_in(region) == before.by_class.mm_in(region) + mm))
+      and every name: Text {
+        (was, now) = (before.by_class.total_of(region, name), @by_class.total_of(region, name))
+        if class == name {
+          now.segments == was.segments + segments and now.mm == was.mm + mm
+        } else {
+          now == was
+        }
+      }
+  }
+}
 
 pub spec fn whole_segments(stops: [Position?]) -> Int {
   if stops.size < 2 { return 0 }
