@@ -78,68 +78,113 @@ fn read_regions(file: cli.File) -> Regions {
   map
 }
 
-type MapReader = plain(points: cli.File, roads: cli.File) | osm(osm.Reader)
+spec fn points_in(batch: [(Int, lines.Point)]) -> [lines.Point] { batch.map(each => each.1) }
 
-fn MapReader.open(files: MapFiles) -> MapReader {
-  match files {
-    :plain(points, roads) => :plain(points, roads)
-    :osm(file) => :osm(osm.Reader.open(Scanner.new(file.text(), io.reader(file.path()))))
+fn add_batch(
+  edit survey: Survey,
+  batch: [(Int, lines.Point)],
+  options: Options,
+  print: fn([u8]) fails io.Error,
+) {
+  proved require survey.has_only_points()
+  claim survey.has_only_points()
+  claim if succeeds { survey.given == old survey.given + points_in(batch) }
+  claim after Survey.add_point returned some(found) { list_finding(found) called }
+
+  survey.add_points(batch, finding => list_finding(finding, options, print))
+}
+
+fn read_plain(
+  edit survey: Survey,
+  points: cli.File,
+  roads: cli.File,
+  options: Options,
+  print: fn([u8]) fails io.Error,
+) {
+  proved require survey.has_only_points() and survey.given == []
+  claim after lines.parse_road returned road { Survey.add_road(road: road) called }
+  claim after Survey.add_point returned some(found) { list_finding(found) called }
+  claim after Survey.add_road returned some(found) { list_finding(found) called }
+
+  var batch = List<(Int, lines.Point)>()
+  spec var parsed = List<lines.Point>()
+  each_line(points, (line_number, line) => {
+    invariant survey.has_only_points()
+    invariant survey.given + points_in(batch) == parsed
+
+    point = lines.parse_point(line)
+    spec parsed += [point]
+    batch.push((line_number, point))
+    if batch.size == sparse.prefetch_batch {
+      add_batch(edit survey, batch, options, print)
+      batch.clear()
+    }
+  }) catch BadLine(bad) {
+    add_batch(edit survey, batch, options, print)  // The lines before it may have conflicts.
+    fail bad
+  }
+
+  add_batch(edit survey, batch, options, print)
+
+  // Batching loses no point, and keeps their order, which decides each conflict.
+  prove survey.given == parsed
+
+  each_line(roads, (line_number, line) => {
+    road = lines.parse_road(line)
+    if survey.add_road(line_number, road) is some(found) { list_finding(found, options, print) }
+  })
+}
+
+fn read_osm(edit survey: Survey, file: cli.File, options: Options, print: fn([u8]) fails io.Error) {
+  proved require survey.has_only_points()
+  claim every road in survey.roads { road.class is not none }
+  claim after osm.read_way returned :road(_, road) { Survey.add_road(road: road) called }
+  claim after Survey.add_point returned some(found) { list_finding(found) called }
+  claim after Survey.add_road returned some(found) { list_finding(found) called }
+
+  var map = osm.Reader.open(Scanner.new(file.text(), io.reader(file.path())))
+  while map.next_points(sparse.prefetch_batch) is some(batch) {
+    invariant survey.has_only_points()
+
+    add_batch(edit survey, batch, options, print)
+  }
+
+  while map.next_item() is some(item) {
+    invariant every road in survey.roads { road.class is not none }
+
+    match item {
+      :road(line_number, road) => if survey.add_road(line_number, road) is some(found) {
+        list_finding(found, options, print)
+      }
+      :uses(points) => survey.mark_used(points)
+    }
   }
 }
 
-fn MapReader.each_point(edit self, handle: fn(Int, lines.Point) fails io.Error) {
-  match edit self {
-    :plain(points, _) =>
-      each_line(points, (number, line) => handle(number, lines.parse_point(line)))
-    :osm(reader) => reader.each_point(handle)
-  }
-}
-
-fn MapReader.each_item(edit self, handle: fn(osm.Item) fails io.Error) {
-  match edit self {
-    :plain(_, roads) =>
-      each_line(roads, (number, line) => handle(:road(number, lines.parse_road(line))))
-    :osm(reader) => reader.each_item(handle)
-  }
-}
-
-fn run(options: Options, flag: fn(Finding) fails io.Error) -> Summary {
+fn run(options: Options, print: fn([u8]) fails io.Error) -> Summary {
   // Every road that's read goes to the survey.
   claim after lines.parse_road returned road { Survey.add_road(road: road) called }
 
   // The survey has the regions that were read.
   claim before Survey.new(given) { read_regions returned given }
 
-  var survey = Survey.new(read_regions(options.regions))
-  var map = MapReader.open(options.map)
-  var batch = List<(Int, lines.Point)>()
-  spec var parsed = List<lines.Point>()
-  map.each_point((line_number, point) => {
-    invariant survey.has_only_points()
-    invariant survey.given + batch.map(each => each.1) == parsed
+  claim if succeeds { last Survey.finish returned own and identical(own, result) }
 
-    spec parsed += [point]
-    batch.push((line_number, point))
-    if batch.size == sparse.prefetch_batch {
-      survey.add_points(batch, flag)
-      batch.clear()
+  // With --osm, no segment lacks a class, so a region's classes add up to its total.
+  claim if succeeds and options.map is :osm(_) {
+    every region, row in result.by_region {
+      result.by_class.segments_in(region) == row.1.segments
+        and result.by_class.mm_in(region) == row.1.mm
     }
-  }) catch BadLine(bad) {
-    survey.add_points(batch, flag)  // The lines before it may have conflicts.
-    fail bad
   }
 
-  survey.add_points(batch, flag)
+  var survey = Survey.new(read_regions(options.regions))
+  match options.map {
+    :plain(points, roads) => read_plain(edit survey, points, roads, options, print)
+    :osm(file) => read_osm(edit survey, file, options, print)
+  }
 
-  // Batching loses no point, and keeps their order, which decides each conflict.
-  prove survey.given == parsed
-
-  map.each_item(item => match item {
-    :road(line_number, road) => if survey.add_road(line_number, road) is some(found) { flag(found) }
-    :uses(points) => survey.mark_used(points)
-  })
-
-  survey.finish(flag)
+  survey.finish(finding => list_finding(finding, options, print))
 }
 
 fn list_finding(finding: Finding, options: Options, print: fn([u8]) fails io.Error) {
@@ -157,19 +202,14 @@ fn main() -> u8 {
   }
 
   // The summary that's printed is the survey's own.
-  claim before report.region_table(printed) { Survey.finish returned printed }
-  claim before report.print_class_table(printed, _) { Survey.finish returned printed }
-  claim before report.count_lines(printed) { Survey.finish returned printed }
+  claim before report.print_summary(printed, _, _) {
+    last Survey.finish returned own and identical(own, printed)
+  }
 
   options = read_options() catch e { return cli.report(e) }
   io.with_stdout(print => {
-    summary = run(options, finding => list_finding(finding, options, print))
-    match options.map {
-      :plain(_, _) => print(report.region_table(summary))
-      :osm(_) => report.print_class_table(summary, print)
-    }
-
-    print(report.count_lines(summary))
+    summary = run(options, print)
+    report.print_summary(summary, options.map is :osm(_), print)
   }) catch e {
     return match e {
       BadLine(bad) => {

@@ -6,55 +6,67 @@ import ./xml
 
 const other_class = "(other)"
 
-type Element = node | way | relation
+// The innermost open element, the end of the root, or a fault that's yet to be reported.
+type Place = root | node | way | relation | end | fault(BadLine)
 
 // `uses` has points that a relation names, or a way that isn't a road.
 pub type Item = road(line_number: Int, road: Road) | uses(points: List<Int>)
 
-// `current` is the element whose opening tag has just been read, or none once the root has closed.
-pub type Reader { markup: xml.Reader, current: Element? }
+pub type Reader { markup: xml.Reader, place: Place }
 
 pub fn Reader.open(take scanner: Scanner) -> Reader {
   var markup = xml.Reader.open(scanner)
   if markup.name() != "osm" { fail markup.refusal(:bad_root) }
-  current = next_element(edit markup)
-  Reader { markup, current }
+  place = next_element(edit markup)
+  Reader { markup, place }
 }
 
-// Calls `handle` with each node's line and point.
-pub fn Reader.each_point<E>(edit self, handle: fn(Int, Point) fails E) {
-  while @current == :node {
-    line_number = @markup.line_number()
-    point = point_of(@markup)
-    is_tagged = read_has_tag(edit @markup) catch BadLine(bad) {
-      handle(line_number, point)  // It came before the fault, and may be a conflict.
-      fail bad
+// Returns the lines and points of up to `count` more nodes. The points before a fault may have
+// conflicts, so they're returned, and it's left to `next_item` to fail.
+pub fn Reader.next_points(edit self, count: Size) -> List<(Int, Point)>? {
+  if @place is not :node { return none }
+  var batch = List<(Int, Point)>()
+  while batch.size < count and @place is :node {
+    @place = {
+      batch.push((@markup.line_number(), point_of(@markup)))
+      batch[batch.size - 1].1.is_tagged = read_has_tag(edit @markup)
+      next_element(edit @markup)
+    } catch BadLine(bad) {
+      :fault(bad)
     }
-
-    handle(line_number, Point { ..point, is_tagged })
-    @current = next_element(edit @markup)
   }
+
+  batch
 }
 
-// Reads all of the file that's left after `each_point`.
-pub fn Reader.each_item<E>(edit self, handle: fn(Item) fails E) {
-  while @current is some(element) {
-    match element {
+// Call this once there are no more points. It only returns none if the whole file was sound.
+pub fn Reader.next_item(edit self) -> Item? {
+  claim if succeeds and result is some(:road(_, road)) { road.class is not none }
+
+  loop {
+    match @place {
       :node => fail @markup.refusal(:late_node)
-      :way => handle(read_way(edit @markup))
-      :relation => while next_member(edit @markup) is some(point) { handle(:uses([point])) }
+      :way => {
+        @place = :root
+        return read_way(edit @markup)
+      }
+      :relation => if next_member(edit @markup) is some(point) { return :uses([point]) }
+      :fault(bad) => fail bad
+      :root => {}
+      :end => {
+        @markup.finish()
+        return none
+      }
     }
 
-    @current = next_element(edit @markup)
+    @place = next_element(edit @markup)
   }
-
-  @markup.finish()
 }
 
 // Opens the root's next child that isn't unknown or skipped.
-fn next_element(edit markup: xml.Reader) -> Element? {
+fn next_element(edit markup: xml.Reader) -> Place {
   while markup.next_child((name, _) => name is "id" | "lat" | "lon" | "action" | "visible") {
-    element: Element? = match markup.name() {
+    element: Place? = match markup.name() {
       "node" => :node
       "way" => :way
       "relation" => :relation
@@ -62,11 +74,11 @@ fn next_element(edit markup: xml.Reader) -> Element? {
       else => none
     }
 
-    if element is not none and not is_skipped(markup) { return element }
+    if element is some(known) and not is_skipped(markup) { return known }
     markup.close()
   }
 
-  none
+  :end
 }
 
 fn is_skipped(markup: xml.Reader) -> Bool {
@@ -93,6 +105,8 @@ fn read_has_tag(edit markup: xml.Reader) -> Bool {
 }
 
 fn read_way(edit markup: xml.Reader) -> Item {
+  claim if succeeds and result is :road(_, road) { road.class is not none }
+
   line_number = markup.line_number()
   number = number_in(markup, "id", :bad_way)
   var points = List<Int>(), class: Text? = none, is_area: Bool? = none

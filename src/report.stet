@@ -23,8 +23,12 @@ pub fn finding_line(finding: Finding) -> Text {
   }
 }
 
-// The lines below the table.
-pub fn count_lines(summary: Summary) -> Text {
+pub fn print_summary<E>(summary: Summary, has_classes: Bool, print: fn([u8]) fails E) {
+  if has_classes { print_class_table(summary, print) } else { print(region_table(summary)) }
+  print(count_lines(summary))
+}
+
+fn count_lines(summary: Summary) -> Text {
   """
 
     roads: {summary.counts.roads}
@@ -42,7 +46,7 @@ pub fn count_lines(summary: Summary) -> Text {
 }
 
 // The row for (outside), which is the first region, goes below the named ones.
-pub fn region_table(summary: Summary) -> Text {
+fn region_table(summary: Summary) -> Text {
   var rows: List<List<Text>> = [["region", "segments", "metres"]]
   for (name, total) in summary.by_region { rows.push(row(name, total)) }
   rows[1..].rotate_left(1)
@@ -55,7 +59,7 @@ fn row(name: Str, total: Total) -> List<Text> { [name, "{total.segments}", metre
 fn metres(total: Total) -> Text { "{total.mm / 1000}.{Int(total.mm % 1000).zero_pad(3)}" }
 
 // This table can have dozens of rows for each region, so each is printed as soon as it's made.
-pub fn print_class_table<E>(summary: Summary, print: fn([u8]) fails E) {
+fn print_class_table<E>(summary: Summary, print: fn([u8]) fails E) {
   var widths = [0; 4]
   each_class_row(summary, cells => {
     for i, cell in cells { widths[i] = max(widths[i], unicode.display_width(cell)) }
