@@ -1,5 +1,5 @@
 # roadtotals
-Rebuilds mapped roads from numbered points, and adds up their length by region. It also reports roads with missing points, unused points and conflicting coordinates. A large map takes about 17 bytes of memory a point.
+Rebuilds mapped roads from numbered points, and adds up their length by region. It also reports roads with missing points, unused points and conflicting coordinates. It reads plain files or OpenStreetMap XML. A large map takes about 17 bytes of memory a point.
 
     stet build
     tmp/main example/points.txt example/roads.txt example/regions.txt
@@ -45,6 +45,51 @@ Edges are straight on a flat map from -180 to 180. An outline is refused if any 
 
 The exit code is 0 if the report is complete, even if it lists faults. A line that can't be understood stops the run with 1, and a bad option, a file that can't be read or output that can't be written with 2. If the output's reader leaves early, as `head` does, the run ends quietly with 141.
 
+## OpenStreetMap files
+`--osm MAP REGIONS` reads the points and roads from OpenStreetMap XML, and totals each class of road. It takes `--summary` too, and the rules above apply, except as below. This is example/map.osm:
+
+    <?xml version="1.0" encoding="UTF-8"?>
+    <osm version="0.6">
+      <node id="1" lat="52.5163" lon="13.3777"/>
+      <node id="2" lat="52.5170" lon="13.3889"/>
+      <node id="3" lat="52.5176" lon="13.3990"/>
+      <node id="4" lat="52.5096" lon="13.3760"/>
+      <node id="5" lat="52.5219" lon="13.4132"><tag k="amenity" v="bench"/></node>
+      <node id="6" lat="52.5076" lon="13.3904"/>
+      <way id="100"><nd ref="1"/><nd ref="2"/><nd ref="3"/><tag k="highway" v="primary"/></way>
+      <way id="101"><nd ref="1"/><nd ref="4"/><nd ref="99"/><tag k="highway" v="footway"/></way>
+    </osm>
+
+`tmp/main --osm example/map.osm example/regions.txt` prints this, and then the usual lines below the table:
+
+    missing: road 101 lacks point 99
+    unused: point 6
+    region     class    segments    metres
+    West End   (all)           2  1515.679
+    West End   footway         1   753.837
+    West End   primary         1   761.842
+    Old Town   (all)           1   686.662
+    Old Town   primary         1   686.662
+    (outside)  (all)           0     0.000
+    (total)    (all)           3  2202.341
+    (total)    footway         1   753.837
+    (total)    primary         2  1448.504
+
+**The file.** MAP is UTF-8 XML with the root `osm`. It's read once, so it can be a pipe, as in `bzcat map.osm.bz2 | tmp/main --osm /dev/stdin regions.txt`. It may have a byte order mark, a declaration, comments, either kind of quote, character references, attributes in any order, and any spacing, even with the whole map on one line. Unknown attributes are ignored, and so are unknown elements, with all that they hold. A node, way or relation with `action="delete"` or `visible="false"` is skipped whole. An element's line is that of its opening `<`, counting line feeds.
+
+**Points and roads.** A `node` is a point, with `id`, `lat` and `lon`. A `way` has an `id`, and names points by the `ref` of each `nd`. It's a road if it has a `tag` with `k="highway"`, unless it has one with `k="area" v="yes"`. Tags may come anywhere in the way, and if a key repeats, the first counts. Other ways are never measured, counted, or reported as repeated or lacking points.
+
+**Unused points.** A point is unused exactly when none of its `node` elements has a tag, no way names it, and no relation has it as a `member` with `type="node"`. A road that's skipped as a repeat names nothing.
+
+**Classes.** A road's class is its highway tag's `v`. If that's empty, or has anything but ASCII letters, digits and underscores, the class is `(other)`. Each region, then `(outside)` and `(total)`, gets a row `(all)`, and then a row for each class that has a segment there, in byte order.
+
+**Refusals.** These stop the run with exit code 1, the file and the line. The conflicts, repeats and missing points before the refusal have been listed, but no unused points or totals.
+- A file that ends before its root closes, as a broken download does, is "cut short", at its last line.
+- A `remark` directly under the root, which Overpass adds when it gives up part way, means that the map may be "incomplete".
+- A node after a way or relation that wasn't skipped gets "nodes must come first". Ways and relations may mix.
+- Another root, a DOCTYPE, broken markup, a mismatched closing tag, or anything but spacing and comments after the root.
+- A missing, doubled or invalid attribute among those that are read, which NOTES.md lists, or a road with no `nd`.
+
 ## Memory
 The hash table (src/sparse.stet) has groups of 64 slots (src/slots.stet). Each has a bitmap and a packed array of just its filled entries, so an empty slot costs two bits and a point 16 bytes. Arrays of the same length are kept side by side in a pool (src/pool.stet), so growing them leaves no holes. The table never holds its entries twice, even while it doubles or lists the unused points in order.
 
@@ -58,17 +103,20 @@ The hash has a random seed, so nobody can pick numbers that will collide and slo
 
 Those maps had about one road for every 14 points, and 400 regions of 2,000 corners. The reported bytes are the table's groups and pages at the end of the run. They leave out the regions, the line that's being read, and the pools' own lists, which take about 4 KB, and a few dozen bytes for each 16 KB page that a pool had at its largest.
 
+With `--osm`, a point costs the same. A way is held only until it closes, at about 25 bytes for each `nd`, and relations, tags and comments are read as they go by. Three million points in 574 MB of XML, with 400 regions and 40 classes, took 6 s and peaked at 56 MB, as the same plain files did in 2.5 s. Each class's row in the table takes up to about 110 bytes, so with 3,000 regions and 86,000 such rows the peak was 9 MB higher.
+
 Each segment is tried against the outlines near its latitude, so thousands of them side by side are slow. With 10,000 in one row, a million points took 12 s.
 
 ## What's proved
-The proofs start from the parsed lines, and stop at the findings and totals, before those are put into words. They're about runs that finish. "A road" here leaves out a line that's skipped because its road's number came before.
+The proofs start from the parsed lines or elements, and stop at the findings and totals, before those are put into words. They're about runs that finish. "A road" here leaves out a line that's skipped because its road's number came before.
 
 - **Points.** No point is lost, made up or mixed up with another, when an array moves, when the table doubles, or however the numbers collide. Each keeps the first coordinates that it was given, and the count of points is the count of different numbers.
 - **Conflicts.** A line is flagged exactly when it disagrees with the first line that has its number.
 - **Repeats.** A road's line is skipped and flagged exactly when its number came before.
 - **Missing points.** A road is reported exactly when it names a point that wasn't given, along with all such points and no others.
-- **Unused points.** Each point that no road names is reported once, and no other is.
+- **Unused points.** Each point that has no tag, and that no road, other way or relation names, is reported once, and no other is. Finding the tags, other ways and relations in the XML, and passing them on, is only tested.
 - **Segments.** Wherever two numbers are side by side in a road and both were given, that segment is counted exactly once, between their first coordinates. Nothing is measured across a missing point, and the regions add up to the total.
+- **Classes.** With `--osm`, a class's total in a region is that of just the roads with that class. A region's classes add up exactly to its `(all)`, and a class's regions to its `(total)`. An `(all)` depends only on the outlines, the points and the roads' lists of points, so it's the same as from plain files.
 - **Regions.** A segment goes to the first outline that holds its midpoint, or else to `(outside)`. src/shapes.stet defines "holds" by a ray that's tried on every side, and shares no code with the lookup. By that definition a rectangle holds just its inside and its southern and western borders, and the two halves of a four-cornered outline share out what it held.
 - **Long edges.** No total comes from an outline with an edge that spans more than 180 degrees of longitude, other than one between -180 and 180. The check for such edges refuses no other outline.
 - **Midpoints.** A midpoint is halfway between its ends in latitude and in longitude, the short way around.
@@ -78,12 +126,15 @@ Start with the claims in src/survey.stet. `stet prove --list-claims` lists them 
 
 ## What's only tested
 - Reading and parsing the files, line numbers, the counts of roads and faults, and the report's wording and order, against a model, on damaged input, and on a map of three million points.
+- Reading OpenStreetMap XML: which ways are roads, their classes, the refusals, and the table's rows and their order, on examples, against a model and on damaged input.
+- That a map which is cut short never gives totals, on samples with each kind of markup that are cut at every byte.
+- That 190 MB of XML on one line gives the same `(all)` rows as plain files, and that reading it peaks within 4 MB of reading them.
 - That region lines which are run together are refused, and that other names aren't, on generated files and against a plain version of the rule.
 - Distances, against known ones and a second formula. The claims about totals use the same distances as the code.
 - That the table's searches end, and that no valid map makes the program panic, including with keys that all collide.
 - That numbers which crowd together in one run don't in the next.
 - That the reported bytes are real. The sizes of an entry, a group and a page are tested against what the heap is asked for, and a whole table against a walk of all that it holds. Another test checks that listing the unused points doesn't copy the table.
 
-The whole process's peak, including during a doubling, is only measured by hand, as above.
+The whole process's peak, including during a doubling, is otherwise only measured by hand, as above.
 
 Indexes and sums that the compiler doesn't prove safe are checked at run time, and so is that a doubling meets no key twice.
