@@ -36,7 +36,7 @@
 - These attributes are read: `action` and `visible` of a node, way or relation; a node's `id`, `lat` and `lon`; any way's `id`, each `ref` and `k` in it, and the `v` of its first `highway` and `area` tags; a member's `type`, and its `ref` if that's `node`. Any other may be missing or doubled.
 - Numbers and coordinates are written as in plain files, with no spaces inside the quotes. Names and values are compared exactly, so `area="Yes"` is still a road.
 - An element out of its place, such as a `node` inside a way, is an unknown one.
-- Markup has to be sound even where it's ignored or skipped. Bytes that aren't UTF-8, control characters other than tab, CR and LF, a bare `&`, an unknown entity, and `--` inside a comment are refused.
+- Markup has to be sound even where it's ignored or skipped. Bytes that aren't UTF-8, control characters that XML forbids, a bare `&`, an unknown entity, and `--` inside a comment are refused.
 - Text and CDATA inside the root are ignored, and so are processing instructions before it closes. Only spacing may come before the declaration, and what that says is ignored.
 - A line feed at the very end of a file doesn't begin another line. An empty file is cut short at line 1.
 - The first fault in the file is the one that's reported. A fault in a tag or a comment is at the line of its `<`, but a byte that isn't allowed is at its own line.

@@ -95,18 +95,11 @@ pub fn Reader.close(edit self) {
 pub fn Reader.finish(edit self) {
   while not @scanner.is_at_end() {
     @scanner.mark()
-    if spacing.has(@scanner.peek()) {
-      _ = @scanner.next()
-      continue
-    }
+    line_number = @line_number()
 
-    // The map itself is whole, so it isn't called cut short if the file ends in a comment.
-    refusal = @refusal(:after_root)
-    {
-      demand(edit @scanner, "<!--")
-      skip_comment(edit @scanner)
-    } catch BadLine { problem: :bad_markup | :cut_short, .. } {
-      fail refusal
+    // The map itself is whole, so it isn't called cut short, however the file ends.
+    skip_space_or_comment(edit @scanner) catch BadLine { problem: :bad_markup | :cut_short, .. } {
+      fail BadLine { ..@refusal(:after_root), line_number }
     }
   }
 }
@@ -126,7 +119,7 @@ pub fn Reader.attribute(self, name: [u8]) -> [u8]? {
   @attributes.first_value(name)
 }
 
-// From here on, a function that reads some markup starts after the bytes that open it.
+// Starts after the `<`.
 fn Reader.read_opening_tag(edit self, is_wanted: fn([u8], Attributes) -> Bool) {
   if @scanner.accept("!DOCTYPE") { fail @refusal(:doctype) }
   @name_starts.push(@open_names.size)
@@ -191,6 +184,7 @@ fn read_value(edit scanner: Scanner, add: fn([u8])) {
   }
 }
 
+// Starts after the `&`.
 fn read_reference(edit scanner: Scanner) -> Char {
   char = if scanner.accept("#") { read_code_point(edit scanner) } else { read_entity(edit scanner) }
   if char is some(known) and scanner.accept(";") { return known }
@@ -239,11 +233,21 @@ fn skip_to_tag(edit scanner: Scanner) {
   }
 }
 
+fn skip_space_or_comment(edit scanner: Scanner) {
+  if scanner.accept("<!--") {
+    skip_comment(edit scanner)
+  } else if not spacing.has(scanner.next()) {
+    fail scanner.refusal(:bad_markup)
+  }
+}
+
+// Starts after the `<!--`.
 fn skip_comment(edit scanner: Scanner) {
   skip_past(edit scanner, "--")
   demand(edit scanner, ">")
 }
 
+// Starts after the `<?`.
 fn skip_instruction(edit scanner: Scanner, may_be_declaration: Bool) {
   var target = List<u8>()
   read_name(edit scanner, edit target)

@@ -99,3 +99,7 @@ test "only spacing and comments may come after the root" {
     each("<root/>", "</root>", "x", "&#32;", "<", "<?pi?>", "\u{feff}", "<!--\n", "<!-- -- -->")
   expect refusal_of("<root/><!-- -->\n{rest}") == refused(2, :after_root)
 }
+
+test "a part of a character after the root doesn't make the map cut short" {
+  expect refusal_of("<root/>\n\u{20ac}".bytes[..10]) == refused(2, :after_root)
+}
