@@ -106,6 +106,9 @@ fn read_plain(
   claim after Survey.add_point returned some(found) { list_finding(found) called }
   claim after Survey.add_road returned some(found) { list_finding(found) called }
 
+  // In plain files, only a road can name a point.
+  claim Survey.mark_used never called
+
   var batch = List<(Int, lines.Point)>()
   spec var parsed = List<lines.Point>()
   each_line(points, (line_number, line) => {
