@@ -1,8 +1,5 @@
 # Notes
 
-## Open questions
-- Which attributes does "among those that are read" cover? It's taken to mean those that the report can depend on, as listed below. So `<tag k="name"/>`, or a relation with no `id`, isn't refused.
-
 ## Rules that must always hold
 1. No point is lost or mixed up with another, however large the table grows.
 2. A point keeps the first coordinates that it was given, and each later line that disagrees is flagged.
@@ -33,7 +30,7 @@
 - A run that stops at a line that it can't understand has listed the conflicts, repeats and missing points before that line, but no unused points or totals.
 
 ## Other rules with `--osm`
-- These attributes are read: `action` and `visible` of a node, way or relation; a node's `id`, `lat` and `lon`; any way's `id`, each `ref` and `k` in it, and the `v` of its first `highway` and `area` tags; a member's `type`, and its `ref` if that's `node`. Any other may be missing or doubled.
+- The attributes that are read are those that the report can depend on: `action` and `visible` of a node, way or relation; a node's `id`, `lat` and `lon`; any way's `id`, each `ref` and `k` in it, and the `v` of its first `highway` and `area` tags; a member's `type`, and its `ref` if that's `node`. Any other may be missing or doubled, so `<tag k="name"/>`, or a relation with no `id`, isn't refused.
 - Numbers and coordinates are written as in plain files, with no spaces inside the quotes. Names and values are compared exactly, so `area="Yes"` is still a road.
 - An element out of its place, such as a `node` inside a way, is an unknown one.
 - Markup has to be sound even where it's ignored or skipped. Bytes that aren't UTF-8, control characters that XML forbids, a bare `&`, an unknown entity, and `--` inside a comment are refused.
