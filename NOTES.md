@@ -3,16 +3,18 @@
 ## Rules that must always hold
 1. No point is lost or mixed up with another, however large the table grows.
 2. A point keeps the first coordinates that it was given, and each later line that disagrees is flagged.
-3. A road with a missing point is reported, and is never measured across the gap.
-4. Each segment counts toward exactly one region, the one that holds its midpoint.
-5. In plain files, a point is reported as unused exactly when no road names it. With `--osm`, that's exactly when none of its nodes has a tag, no way names it, and no relation has it as a member. A road that's skipped as a repeat names no points.
+3. A road with a missing point is reported, even if `--only` passes it over, and is never measured across the gap.
+4. Each segment counts toward exactly one region, the one that holds its midpoint, unless `--only` passes its road over.
+5. In plain files, a point is reported as unused exactly when no road names it. With `--osm`, that's exactly when none of its nodes has a tag, no way names it, and no relation has it as a member. A road that's skipped as a repeat names no points, but one that's passed over does.
 6. An empty slot costs only a few bits, and the bytes that are reported are those of all of the table's groups and pages.
 7. No choice or order of point and road numbers makes a run slow.
 8. No total ever comes from an outline with an edge that spans more than 180 degrees of longitude, other than one between -180 and 180.
 9. An OpenStreetMap file that's cut short anywhere before its root closes never gives totals.
-10. With `--osm`, each segment counts toward exactly one class, so a region's classes add up exactly to its `(all)`, and a class's regions to its `(total)`.
-11. Each `(all)` row is what the same points and roads give in plain files.
+10. With `--osm`, each segment that's measured counts toward exactly one class, so a region's classes add up exactly to its `(all)`, and a class's regions to its `(total)`.
+11. Each `(all)` row is what the same points and roads give in plain files, leaving out any roads that are repeats or passed over.
 12. Ways that aren't roads, relations and tags take no lasting memory.
+13. With `--only`, a listed class has the same segments and metres, in every region, as it has without it.
+14. With `--only`, each `(all)` is exactly the sum of the listed classes there.
 
 ## Other rules
 - Coordinates are rounded to seven decimal places, about a centimetre, with a half going away from zero. Two lines conflict only if they differ after that.
@@ -38,3 +40,8 @@
 - A line feed at the very end of a file doesn't begin another line. An empty file is cut short at line 1.
 - The first fault in the file is the one that's reported. A fault in a tag or a comment is at the line of its `<`, but a byte that isn't allowed is at its own line.
 - If the run stops inside a node, after its opening tag, that node's conflict has been listed. A way counts only once it closes.
+
+## Other rules with `--only`
+- `roads with missing points` counts every road that's reported, listed or passed over, so it can be more than `roads`.
+- A map is refused for the same faults as without `--only`, even in a road that would be passed over.
+- A mistake with `--only` is reported ahead of a wrong number of files.
