@@ -18,6 +18,7 @@ pub type Finding =
 
 pub data Counts {
   roads: Int = 0,
+  passed_over_roads: Int = 0,
   broken_roads: Int = 0,
   repeated_roads: Int = 0,
   unused_points: Int = 0,
@@ -28,6 +29,7 @@ pub data Summary {
   by_region: List<(Text, Total)>,
   overall: Total,
   by_class: ClassTotals,
+  only: Set<Text>?,
   counts: Counts,
   points: Size,
   slots: Int,
@@ -39,6 +41,7 @@ pub data Summary {
 // `named` is every number that something other than a road has named.
 pub type Survey {
   regions: Regions,
+  pub readonly only: Set<Text>?,  // The classes to measure, or none for every road.
   points: Points,
   road_lines: sparse.Table<Int>,  // The line on which each road's number first came.
   totals: Totals,
@@ -135,13 +138,14 @@ spec fn whole_segments(given: [Point], roads: [Road]) -> Int {
 
 pub spec fn Survey.has_only_points(self) -> Bool { @roads.is_empty() and @named.is_empty() }
 
-pub fn Survey.new(take regions: Regions) -> Survey {
+pub fn Survey.new(take regions: Regions, take only: Set<Text>? = none) -> Survey {
   claim result.given == [] and result.has_only_points() and result.counts == Counts {}
   claim result.regions.outlines == regions.outlines
 
   Survey {
     totals: Totals.new(regions),
     regions,
+    only,
     points: Points.new(),
     road_lines: sparse.Table.new<Int>(),
     counts: Counts {},
@@ -214,14 +218,24 @@ pub fn Survey.add_road(edit self, line_number: Int, road: Road) -> Finding? {
     return :repeat(line_number, road.number, first_line_number)
   }
 
-  @counts.roads += 1
   @roads = proof_only(@roads + [road])
   stops = @points.visit(road.points)
   prove stops == stops_of(@given, road)
-  @totals.add_road(@regions, stops, road.class)
+  if is_measured(road, @only) {
+    @counts.roads += 1
+    @totals.add_road(@regions, stops, road.class)
+  } else {
+    @counts.passed_over_roads += 1
+  }
+
   if stops.all(stop => stop is not none) { return none }
   @counts.broken_roads += 1
   :missing(road.number, missing_points(road, stops))
+}
+
+fn is_measured(road: Road, only: Set<Text>?) -> Bool {
+  listed = only else return true
+  road.class is some(class) and listed.has(class)
 }
 
 // Takes the points that a relation names, or a way that isn't a road. They needn't have been given.
@@ -278,6 +292,7 @@ pub fn Survey.finish<E>(take self, flag: fn(Finding) fails E) -> Summary {
     by_region: List.filled_by(@regions.names.size, i => (@regions.names[i], @totals.by_region[i])),
     overall: @totals.overall(),
     by_class: (take @totals).into_classes(),
+    only: @only,
     counts: @counts,
     points: @points.count(),
     slots: @points.slot_count(),
