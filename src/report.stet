@@ -29,9 +29,12 @@ pub fn print_summary<E>(summary: Summary, has_classes: Bool, print: fn([u8]) fai
 }
 
 fn count_lines(summary: Summary) -> Text {
-  """
+  var text = "\nroads: {summary.counts.roads}\n"
+  if summary.only is not none {
+    text.add("roads passed over: {summary.counts.passed_over_roads}\n")
+  }
 
-    roads: {summary.counts.roads}
+  text + """
     roads with missing points: {summary.counts.broken_roads}
     repeated roads: {summary.counts.repeated_roads}
     points: {summary.points}
@@ -89,7 +92,11 @@ fn each_class_row<E>(summary: Summary, handle: fn([Text; 4]) fails E) {
   }
 
   handle(class_row(total_name, all_classes, summary.overall))
-  for class in classes.keys().sorted() { handle(class_row(total_name, class, classes[class])) }
+
+  // A listed class has a row here even with no segments, so that a misspelt one stands out.
+  for class in (summary.only?.keys() else classes.keys()).sorted() {
+    handle(class_row(total_name, class, classes.get(class) else Total {}))
+  }
 }
 
 fn class_row(region: Str, class: Str, total: Total) -> [Text; 4] {

@@ -3,12 +3,12 @@ import ./regions { Regions }
 import ./survey { Survey }
 
 // Point n is on the equator at n degrees east, and region i reaches from 2i to 2i + 2.
-fn summary_of(names: [Text], roads: [(Text, List<Int>)]) -> Summary {
+fn summary_of(names: [Text], roads: [(Text, List<Int>)], only: Set<Text>? = none) -> Summary {
   outlines = List.filled_by(names.size, i => {
     lines.parse_outline("{names[i]}: -1 {2 * i}, -1 {2 * i + 2}, 1 {2 * i + 2}, 1 {2 * i}")
   })
 
-  var survey = Survey.new(Regions.new(outlines))
+  var survey = Survey.new(Regions.new(outlines), only)
   survey.add_points(List.filled_by(10, n => (n, lines.parse_point("{n} 0 {n}"))), _ => {})
   for number, (class, points) in roads { _ = survey.add_road(1, Road { number, points, class }) }
   survey.finish(_ => {})
@@ -47,6 +47,24 @@ test "a region has a row for each class with a segment there, in byte order" {
     (total)    path            3  333585.240
 
     """
+}
+
+test "every listed class has a row under (total), and elsewhere only if it has a segment" {
+  roads: List<(Text, List<Int>)> = [("path", [0, 1]), ("steps", [1, 2]), ("has_no_segment", [1])]
+  summary = summary_of(["West"], roads, Set.of<Text>(["path", "has_no_segment", "Z", "(other)"]))
+  expect class_table(summary) == """
+    region     class           segments      metres
+    West       (all)                  1  111195.080
+    West       path                   1  111195.080
+    (outside)  (all)                  0       0.000
+    (total)    (all)                  1  111195.080
+    (total)    (other)                0       0.000
+    (total)    Z                      0       0.000
+    (total)    has_no_segment         0       0.000
+    (total)    path                   1  111195.080
+
+    """
+  expect count_lines(summary).starts_with("\nroads: 2\nroads passed over: 1\nroads with missing")
 }
 
 test "both tables show and pad a region's name in the same way" {
