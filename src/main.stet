@@ -1,5 +1,5 @@
 // roadtotals POINTS ROADS REGIONS
-// roadtotals --osm MAP REGIONS
+// roadtotals --osm [--only LIST] MAP REGIONS
 //
 // Reads each file once, a line or a tag at a time, so that only the tables have to fit in memory.
 import cli
@@ -20,19 +20,24 @@ import ./survey { Finding, Summary, Survey }
 // ROADS            lines of NUMBER POINT POINT...
 // MAP              OpenStreetMap XML
 // REGIONS          lines of NAME: LATITUDE LONGITUDE, LATITUDE LONGITUDE, ...
+// LIST             classes with commas between them, as in primary,residential,(other)
 data Arguments {
   files: List<cli.File>,
   osm: Bool,      // read MAP, and total each class of road
+  only: Text?,    // with --osm, measure just the roads of these classes
   summary: Bool,  // count the faults, but don't list them
 }
 
-Arguments is cli.Cli { files as "FILE", summary as "-s --summary" }
+Arguments is cli.Cli {
+  files as "FILE", only as "--only LIST", summary as "-s --summary"
+}
 
 type MapFiles = plain(points: cli.File, roads: cli.File) | osm(cli.File)
-type Options { map: MapFiles, regions: cli.File, summary: Bool }
+type Options { map: MapFiles, regions: cli.File, only: Set<Text>?, summary: Bool }
 
 fn read_options() -> Options {
   given = cli.read<Arguments>("roadtotals")
+  only = listed_classes(given)
   files = given.files
   count = if given.osm { 2 } else { 3 }
   if files.size != count {
@@ -44,8 +49,27 @@ fn read_options() -> Options {
   Options {
     map: if given.osm { :osm(files[0]) } else { :plain(files[0], files[1]) },
     regions: files[count - 1],
+    only,
     summary: given.summary,
   }
+}
+
+fn listed_classes(given: Arguments) -> Set<Text>? {
+  list = try given.only
+  if times_given("--only") > 1 { fail cli.invalid("roadtotals", "--only was given twice") }
+  if not given.osm { fail cli.invalid("roadtotals", "--only needs --osm") }
+  classes = osm.parse_classes(list) else fail cli.invalid(
+    "roadtotals",
+    "--only needs classes with commas between them, each (other) or made of ASCII letters, digits and underscores",
+  )
+  classes
+}
+
+// cli can't refuse a repeat of just one option, and its help would say that a List can be repeated.
+fn times_given(option: Str) -> Int {
+  args = Env.args()
+  end = args.find_where(arg => arg == "--") else args.size
+  args[..end].count(arg => arg.cut('=').0 == option)
 }
 
 // Calls `handle` with the number and the bytes of each line that isn't blank or a comment.
@@ -181,7 +205,7 @@ fn run(options: Options, print: fn([u8]) fails io.Error) -> Summary {
     }
   }
 
-  var survey = Survey.new(read_regions(options.regions))
+  var survey = Survey.new(read_regions(options.regions), options.only)
   match options.map {
     :plain(points, roads) => read_plain(edit survey, points, roads, options, print)
     :osm(file) => read_osm(edit survey, file, options, print)

@@ -852,3 +852,237 @@ test "a damaged OpenStreetMap file is either reported on or refused" (position: 
     expect result.stderr.is_empty() == (result.exit_code == 0)
   })
 }
+
+const three_classes = """
+  <osm>
+   <node id="1" lat="0.5" lon="0.7"/>
+   <node id="2" lat="0.5" lon="0.9"/>
+   <node id="3" lat="0.5" lon="1.2"/>
+   <node id="4" lat="0.6" lon="1.2"/>
+   <way id="10"><nd ref="1"/><nd ref="2"/><nd ref="3"/><tag k="highway" v="primary"/></way>
+   <way id="11"><nd ref="1"/><nd ref="4"/><tag k="highway" v="footway"/></way>
+   <way id="12"><nd ref="3"/><nd ref="4"/><tag k="highway" v="residential"/></way>
+  </osm>
+
+  """
+
+test "--only totals just the listed classes" with scenarios {
+  stdout = """
+    region     class        segments     metres
+    West       (all)               1  22238.169
+    West       primary             1  22238.169
+    East       (all)               2  44476.762
+    East       primary             1  33357.254
+    East       residential         1  11119.508
+    (outside)  (all)               0      0.000
+    (total)    (all)               3  66714.931
+    (total)    primary             2  55595.423
+    (total)    residential         1  11119.508
+
+    roads: 2
+    roads passed over: 1
+    roads with missing points: 0
+    repeated roads: 0
+    points: 4
+    unused points: 0
+    conflicting lines: 0
+    bytes for road numbers: 49168
+    slots for points: 64
+    bytes for points: 65552
+    bytes per point: 16388.00
+
+    """
+  with_tool(() => {
+    expect run_on_osm(three_classes, flags: "--only residential,primary")
+      == CommandResult { stdout }
+  })
+}
+
+test "classes are matched exactly, and a misspelt one stands out as 0" with scenarios {
+  map = """
+    <osm>
+     <node id="1" lat="0.5" lon="0.7"/>
+     <node id="2" lat="0.5" lon="0.9"/>
+     <node id="3" lat="0.5" lon="1.2"/>
+     <way id="10"><nd ref="1"/><nd ref="2"/><nd ref="3"/><tag k="highway" v="primary"/></way>
+     <way id="11"><nd ref="1"/><nd ref="3"/><tag k="highway" v="primary_link"/></way>
+     <way id="12"><nd ref="2"/><nd ref="3"/><tag k="highway" v="Primary"/></way>
+    </osm>
+
+    """
+  stdout = """
+    region     class       segments     metres
+    West       (all)              1  22238.169
+    West       primary            1  22238.169
+    East       (all)              1  33357.254
+    East       primary            1  33357.254
+    (outside)  (all)              0      0.000
+    (total)    (all)              2  55595.423
+    (total)    primary            2  55595.423
+    (total)    residental         0      0.000
+
+    roads: 1
+    roads passed over: 2
+    roads with missing points: 0
+    repeated roads: 0
+    points: 3
+    unused points: 0
+    conflicting lines: 0
+    bytes for road numbers: 49168
+    slots for points: 64
+    bytes for points: 49168
+    bytes per point: 16389.33
+
+    """
+  with_tool(() => {
+    expect run_on_osm(map, flags: "--only residental,primary,primary") == CommandResult { stdout }
+  })
+}
+
+test "(other) can be listed" with scenarios {
+  map = """
+    <osm>
+     <node id="3" lat="0.5" lon="1.2"/>
+     <node id="4" lat="0.6" lon="1.2"/>
+     <node id="5" lat="0.6" lon="3"/>
+     <way id="10"><nd ref="3"/><nd ref="4"/><nd ref="5"/><tag k="highway" v="track;path"/></way>
+     <way id="11"><nd ref="3"/><nd ref="5"/><tag k="highway" v="track"/></way>
+    </osm>
+
+    """
+  stdout = """
+    region     class    segments      metres
+    West       (all)           0       0.000
+    East       (all)           1   11119.508
+    East       (other)         1   11119.508
+    (outside)  (all)           1  200140.169
+    (outside)  (other)         1  200140.169
+    (total)    (all)           2  211259.677
+    (total)    (other)         2  211259.677
+
+    roads: 1
+    roads passed over: 1
+    roads with missing points: 0
+    repeated roads: 0
+    points: 3
+    unused points: 0
+    conflicting lines: 0
+    bytes for road numbers: 32784
+    slots for points: 64
+    bytes for points: 49168
+    bytes per point: 16389.33
+
+    """
+  with_tool(() => {
+    expect run_on_osm(map, flags: "--only (other)") == CommandResult { stdout }
+  })
+}
+
+const repeats_across_classes = """
+  <osm>
+   <node id="1" lat="0.5" lon="0.7"/>
+   <node id="2" lat="0.5" lon="0.9"/>
+   <node id="3" lat="0.5" lon="1.2"/>
+   <node id="4" lat="0.6" lon="1.2"/>
+   <node id="2" lat="0.9" lon="0.9"/>
+   <way id="10"><nd ref="1"/><nd ref="3"/><tag k="highway" v="footway"/></way>
+   <way id="10"><nd ref="1"/><nd ref="2"/><tag k="highway" v="primary"/></way>
+   <way id="11"><nd ref="1"/><nd ref="2"/><nd ref="99"/><nd ref="3"/><tag k="highway" v="primary"/></way>
+   <way id="11"><nd ref="2"/><nd ref="3"/><tag k="highway" v="steps"/></way>
+  </osm>
+
+  """
+
+test "with --only, a repeat counts in neither line, whatever its class" with scenarios {
+  stdout = """
+    conflict: point 2 stays at 0.5000000 0.9000000, but line 6 has 0.9000000 0.9000000
+    repeat: road 10 is on line 7, so line 8 is skipped
+    missing: road 11 lacks point 99
+    repeat: road 11 is on line 9, so line 10 is skipped
+    unused: point 4
+    region     class    segments     metres
+    West       (all)           1  22238.169
+    West       primary         1  22238.169
+    East       (all)           0      0.000
+    (outside)  (all)           0      0.000
+    (total)    (all)           1  22238.169
+    (total)    primary         1  22238.169
+
+    roads: 1
+    roads passed over: 1
+    roads with missing points: 1
+    repeated roads: 2
+    points: 4
+    unused points: 1
+    conflicting lines: 1
+    bytes for road numbers: 32784
+    slots for points: 64
+    bytes for points: 65552
+    bytes per point: 16388.00
+
+    """
+  with_tool(() => {
+    expect run_on_osm(repeats_across_classes, flags: "--only primary") == CommandResult { stdout }
+  })
+}
+
+test "--only works with --summary" with scenarios {
+  stdout = """
+    region     class    segments     metres
+    West       (all)           2  77833.592
+    West       footway         1  55595.423
+    West       primary         1  22238.169
+    East       (all)           0      0.000
+    (outside)  (all)           0      0.000
+    (total)    (all)           2  77833.592
+    (total)    footway         1  55595.423
+    (total)    primary         1  22238.169
+
+    roads: 2
+    roads passed over: 0
+    roads with missing points: 1
+    repeated roads: 2
+    points: 4
+    unused points: 1
+    conflicting lines: 1
+    bytes for road numbers: 32784
+    slots for points: 64
+    bytes for points: 65552
+    bytes per point: 16388.00
+
+    """
+  with_tool(() => {
+    expect run_on_osm(repeats_across_classes, flags: "--summary --only primary,footway")
+      == CommandResult { stdout }
+  })
+}
+
+test "a bad --only is refused by name, even if the number of files is wrong too" with scenarios {
+  (args, message) = each(
+    ("--osm --only primary,,residential map.osm regions", "--only needs classes with commas"),
+    ("--osm --only (all) map.osm regions", "--only needs classes with commas"),
+    ("--osm --only= map.osm regions", "--only needs classes with commas"),
+    ("--osm --only map.osm regions", "--only needs classes with commas"),
+    ("--osm map.osm regions --only", "--only needs a value"),
+    ("--only --osm map.osm regions", "--only needs a value"),
+    ("--osm --only primary --only primary map.osm regions", "--only was given twice"),
+    ("--osm -s -s --only=, map.osm regions --only=primary", "--only was given twice"),
+    ("--only primary points roads regions", "--only needs --osm"),
+    ("--only primary map.osm regions", "--only needs --osm"),
+  )
+  with_tool(() => {
+    expect run_on("1 0.5 0.7\n2 0.5 0.9\n", "10 1 2\n", two_cells).exit_code == 0
+    expect run_on_osm(three_classes, flags: "--osm -s -s --only=primary").exit_code == 0
+    result = run_command(args)
+    expect result.exit_code == 2 and result.stdout == "" and result.stderr.contains(message)
+  })
+}
+
+test "a file that's named --only isn't a second --only" with scenarios {
+  with_tool(() => {
+    expected = run_on_osm(three_classes, flags: "--only primary")
+    write_file("--only", three_classes)
+    expect expected.exit_code == 0
+    expect run_command("--osm --only primary -- --only regions") == expected
+  })
+}

@@ -138,6 +138,17 @@ fn class_of(value: [u8]) -> Text {
   if is_plain { value.utf8_lossy() } else { other_class }
 }
 
+// Reads a list such as "primary,(other)". Returns none if a name in it couldn't be a road's class.
+pub fn parse_classes(list: Str) -> Set<Text>? {
+  var classes = Set<Text>()
+  for name in list.split(',') {
+    if class_of(name) != name { return none }
+    classes.add(name)
+  }
+
+  classes
+}
+
 // Returns the relation's next member that's a node.
 fn next_member(edit markup: xml.Reader) -> Int? {
   while markup.next_child((name, _) => name is "type" | "ref") {

@@ -40,6 +40,24 @@ test class_with {
   "Highway=path,name=highway"     => none
 }
 
+fn classes_in(list: Str) -> List<Text>? { parse_classes(list)?.keys() }
+
+test classes_in {
+  "primary"            => ["primary"]
+  "b,(other),B,_,9,b"  => ["b", "(other)", "B", "_", "9"]
+  ""                   => none
+  ","                  => none
+  "primary,"           => none
+  ",primary"           => none
+  "primary, secondary" => none
+  "track;path"         => none
+  "primary-link"       => none
+  "Stra\u{df}e"        => none
+  "(Other)"            => none
+  "(other)s"           => none
+  "primary,(all)"      => none
+}
+
 test "a skipped or unknown element is ignored with all that it holds" {
   inside = "<node id='5' lat='0' lon='0'/><nd/><tag/><member/><remark/>"
   name = each("node", "way", "relation")

@@ -30,6 +30,8 @@ expect_text err 'no such file or folder'
 
 expect_exit 0 "$PROGRAM" --help
 expect_text out usage
+expect_text out '--only LIST'
+if grep 'can be repeated' out; then exit 1; fi
 
 # Output that's lost never passes for a complete report.
 if [ -w /dev/full ]; then
