@@ -1086,3 +1086,82 @@ test "a file that's named --only isn't a second --only" with scenarios {
     expect run_command("--osm --only primary -- --only regions") == expected
   })
 }
+
+// The last two are classes that no road has.
+table Listed | class: Str {
+  path       | "path"
+  trunk      | "Trunk"
+  other      | "(other)"
+  lower_case | "trunk"
+  prefix     | "pat"
+}
+
+// Does what the council did by hand: it keeps the listed rows of the full report, and adds them up.
+fn model_only_report(nodes: [Node], later: [Later], listed: [Text]) -> List<Text> {
+  var class_by_road = Map<Int, Text>()
+  for element in later {
+    if element is :way(way) and way.tagging.class is some(class) {
+      _ = class_by_road.get_or_insert(way.number, class)
+    }
+  }
+
+  full = model_osm_report(nodes, later)
+  var out = List<Text>()
+  for line in full {
+    match line.words().list() {
+      [region, "(all)", ..] => {
+        var rows = List<Text>(), segments = 0, mm = 0
+        for class in Set.of(listed).keys().sorted() {
+          if full.first_where(each => each.starts_with("{region} {class} ")) is some(row) {
+            rows.push(row)
+            segments += number_in_row(row, 2)
+            mm += number_in_row(row, 3)
+          } else if region == "(total)" {
+            rows.push("(total) {class} 0 0.000")
+          }
+        }
+
+        out.push("{region} (all) {segments} {mm / 1000}.{(mm % 1000).zero_pad(3)}")
+        out += rows
+      }
+      ["A" | "B" | "(outside)" | "(total)", ..] => {}
+      ["roads:", _] => {
+        out.push("roads: {class_by_road.count((_, class) => listed.has(class))}")
+        out.push("roads passed over: {class_by_road.count((_, class) => not listed.has(class))}")
+      }
+      else => out.push(line)
+    }
+  }
+
+  out
+}
+
+fn number_in_row(row: Str, column: Int) -> Int {
+  row.words().list()[column].replace(".", "").to_int() else panic("the column has a number")
+}
+
+test "with --only, the report is the full one's listed rows and their sums" (
+  nodes: List<Node>,
+  later: List<Later>,
+  first: Listed,
+  rest: List<Listed>,
+) with scenarios {
+  listed: List<Text> = ([first] + rest.first_items(3)).map(each => "{each.class}")
+  elements = nodes.map(node => node.text()) + later.map(each => each.text(:plain))
+  expected = model_only_report(nodes.filter(node => not node.state.is_skipped), later, listed)
+  with_tool(() => {
+    result =
+      run_on_osm("<osm>{elements.join("")}</osm>", model_regions, "--only {listed.join(",")}")
+    expect result.exit_code == 0 and result.stderr == ""
+    before_memory = result.stdout.cut_text("bytes for road numbers").0
+    expect before_memory.lines().map(line => line.words().list().join(" ")) == expected
+  })
+}
+
+test "a map that's refused is refused in the same way with --only" with scenarios {
+  map = each(sample_map.trim_suffix("</osm>"), sample_map.replace("<nd ", "<other "))
+  with_tool(() => {
+    result = run_on_osm(map, flags: "--only primary")
+    expect result.exit_code == 1 and result == run_on_osm(map)
+  })
+}

@@ -1,6 +1,7 @@
 #!/bin/sh
 # Runs the built program on a million points and 40 classes of road, both as plain files and as
 # 190 MB of OpenStreetMap XML on one line, through a pipe. It compares their totals and their peaks.
+# Then it reads the XML again with --only.
 set -eu
 
 # Each row of ten points is a road, and also a building and a relation.
@@ -57,17 +58,30 @@ awk '$1 != "bytes" { $1 = $1; print }' plain > expected
 awk '$1 != "bytes" && $2 !~ /^c[0-9]+$/ { sub(/\(all\)/, ""); $1 = $1; print }' by_class | cmp - expected
 
 # A region's classes add up to its (all), and a class's regions to its (total).
-awk 'NF == 0 { exit }
-  {
-    sub(/\./, "", $4)
-    for (column = 3; column <= 4; column++) {
-      left[$1, column] += $2 == "(all)" ? $column : -$column
-      left[$2, column] += $1 == "(total)" ? $column : -$column
+check_sums() {
+  awk -v min_rows="$2" 'NF == 0 { exit }
+    {
+      sub(/\./, "", $4)
+      for (column = 3; column <= 4; column++) {
+        left[$1, column] += $2 == "(all)" ? $column : -$column
+        left[$2, column] += $1 == "(total)" ? $column : -$column
+      }
     }
-  }
-  END { for (sum in left) if (left[sum] != 0) exit 1; exit NR < 16000 }' by_class
+    END { for (sum in left) if (left[sum] != 0) exit 1; exit NR < min_rows }' "$1"
+}
+
+check_sums by_class 16000
+
+# With --only, the listed classes keep their rows, no other has any, and they still add up.
+write_map | measure listed --osm --only c7,c1,c39 /dev/stdin regions
+awk '$2 ~ /^c(1|7|39)$/ { $1 = $1; print }' by_class > expected
+awk '$2 ~ /^c[0-9]+$/ { $1 = $1; print }' listed | cmp - expected
+check_sums listed 1500
+grep -qx 'roads: 7317' listed
+grep -qx 'roads passed over: 92683' listed
 
 if [ -r /proc/self/status ]; then
   echo "peaks: $(cat plain.peak) KB plain, $(cat by_class.peak) KB with --osm"
   [ "$(cat by_class.peak)" -lt $(($(cat plain.peak) + 4096)) ]
+  [ "$(cat listed.peak)" -lt $(($(cat plain.peak) + 4096)) ]
 fi
