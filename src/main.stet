@@ -13,6 +13,7 @@ import ./regions { Regions }
 import ./report
 import ./sparse
 import ./survey { Finding, Summary, Survey }
+import ./totals { Total }
 
 // Adds up the length of mapped roads by region, and reports faults in the map.
 // The files are POINTS ROADS REGIONS, or with --osm, MAP REGIONS.
@@ -192,8 +193,12 @@ fn run(options: Options, print: fn([u8]) fails io.Error) -> Summary {
   // Every road that's read goes to the survey.
   claim after lines.parse_road returned road { Survey.add_road(road: road) called }
 
-  // The survey has the regions that were read.
-  claim before Survey.new(given) { read_regions returned given }
+  // The survey has the regions that were read, and the classes that were asked for.
+  claim before Survey.new(given, only) {
+    read_regions returned given and identical(only, options.only)
+  }
+
+  claim if succeeds { identical(result.only, options.only) }
 
   claim if succeeds { last Survey.finish returned own and identical(own, result) }
 
@@ -202,6 +207,15 @@ fn run(options: Options, print: fn([u8]) fails io.Error) -> Summary {
     every region, row in result.by_region {
       result.by_class.segments_in(region) == row.1.segments
         and result.by_class.mm_in(region) == row.1.mm
+    }
+  }
+
+  // None of that total is from a class that wasn't asked for.
+  claim if succeeds and options.only is some(listed) {
+    every region in 0..result.by_region.size {
+      every class: Text {
+        listed.has(class) or result.by_class.total_of(region, class) == Total {}
+      }
     }
   }
 

@@ -37,8 +37,9 @@ pub data Summary {
   road_bytes: Int,
 }
 
-// `given` is every point so far, even a repeated one. `roads` is every road that wasn't a repeat.
-// `named` is every number that something other than a road has named.
+// `given` is every point so far, even a repeated one. `roads` is every road that wasn't a repeat,
+// even one that was passed over. `named` is every number that something other than a road has
+// named.
 pub type Survey {
   regions: Regions,
   pub readonly only: Set<Text>?,  // The classes to measure, or none for every road.
@@ -64,14 +65,17 @@ pub type Survey {
   // The totals are those of the roads' own points.
   claim @totals.by_region.size == @regions.names.size
   claim every region, total in @totals.by_region {
-    is_total(total, @regions, region, @given, @roads)
+    is_total(total, @regions, region, @given, listed_roads(@roads, @only))
   }
-  claim @totals.by_region.sum(total => total.segments) == whole_segments(@given, @roads)
+  claim @totals.by_region.sum(total => total.segments)
+    == whole_segments(@given, listed_roads(@roads, @only))
   claim every region, total in @totals.by_region {
-    are_classes(@totals.by_class, @regions, region, @given, @roads)
+    are_classes(@totals.by_class, @regions, region, @given, @roads, @only)
       and classes_add_up(@totals.by_class, region, total, @roads)
   }
-  claim every method { identical(@regions, old @regions) }
+  claim every method {
+    identical(@regions, old @regions) and identical(@only, old @only)
+  }
 
 spec fn first_position(given: [Point], number: Int) -> Position? {
   given[try given.find_where(point => point.number == number)].position
@@ -96,6 +100,18 @@ spec fn distinct_numbers(given: [Point]) -> Int {
   distinct_numbers(earlier) + Int(not is_given(earlier, last.number))
 }
 
+spec fn is_listed(class: Text?, only: Set<Text>?) -> Bool {
+  match (class, only) {
+    (_, none) => true
+    (none, some(_)) => false
+    (some(name), some(listed)) => listed.has(name)
+  }
+}
+
+spec fn listed_roads(roads: [Road], only: Set<Text>?) -> [Road] {
+  roads.filter(road => is_listed(road.class, only))
+}
+
 spec fn stops_of(given: [Point], road: Road) -> [Position?] {
   opaque
   road.points.map(number => first_position(given, number))
@@ -106,22 +122,23 @@ spec fn is_total(total: Total, map: Regions, region: Int, given: [Point], roads:
     and total.mm == roads.sum(road => mm_in(map, region, stops_of(given, road)))
 }
 
-// Each class's total in this region is that of the roads which have the class.
+// A listed class's total in this region is that of all the roads which have the class, whatever
+// else is listed. Any other class has nothing.
 spec fn are_classes(
   by_class: ClassTotals,
   map: Regions,
   region: Int,
   given: [Point],
   roads: [Road],
+  only: Set<Text>?,
 ) -> Bool {
   every class: Text {
-    is_total(
-      by_class.total_of(region, class),
-      map,
-      region,
-      given,
-      roads.filter(road => road.class == class),
-    )
+    total = by_class.total_of(region, class)
+    if is_listed(class, only) {
+      is_total(total, map, region, given, roads.filter(road => road.class == class))
+    } else {
+      total == Total {}
+    }
   }
 }
 
@@ -140,7 +157,7 @@ pub spec fn Survey.has_only_points(self) -> Bool { @roads.is_empty() and @named.
 
 pub fn Survey.new(take regions: Regions, take only: Set<Text>? = none) -> Survey {
   claim result.given == [] and result.has_only_points() and result.counts == Counts {}
-  claim result.regions.outlines == regions.outlines
+  claim result.regions.outlines == regions.outlines and identical(result.only, only)
 
   Survey {
     totals: Totals.new(regions),
@@ -207,7 +224,10 @@ pub fn Survey.add_road(edit self, line_number: Int, road: Road) -> Finding? {
     }
   }
 
-  claim @counts.roads == old @counts.roads + Int(not is_repeat)
+  spec is_wanted = is_listed(road.class, old @only)
+  claim @counts.roads == old @counts.roads + Int(not is_repeat and is_wanted)
+    and @counts.passed_over_roads
+      == old @counts.passed_over_roads + Int(not is_repeat and not is_wanted)
     and @counts.repeated_roads == old @counts.repeated_roads + Int(is_repeat)
     and @counts.broken_roads == old @counts.broken_roads + Int(result is some(:missing(_, _)))
     and @counts.conflicts == old @counts.conflicts
@@ -260,25 +280,28 @@ pub fn Survey.finish<E>(take self, flag: fn(Finding) fails E) -> Summary {
       and result.counts == Counts { ..@counts, unused_points: result.counts.unused_points }
   }
 
-  // Each region's row has the segments whose midpoints it holds, and every whole segment is in one.
+  // Each region's row has the segments whose midpoints it holds, and every whole segment of a
+  // listed road is in one.
   claim if succeeds {
     result.by_region.size == @regions.names.size and every region, row in result.by_region {
-      row.0 == @regions.names[region] and is_total(row.1, @regions, region, @given, @roads)
+      row.0 == @regions.names[region]
+        and is_total(row.1, @regions, region, @given, listed_roads(@roads, @only))
     }
   }
 
   claim if succeeds {
-    result.overall.segments == whole_segments(@given, @roads)
+    result.overall.segments == whole_segments(@given, listed_roads(@roads, @only))
       and result.overall.mm == result.by_region.sum(row => row.1.mm)
   }
 
   claim if succeeds {
     every region, row in result.by_region {
-      are_classes(result.by_class, @regions, region, @given, @roads)
+      are_classes(result.by_class, @regions, region, @given, @roads, @only)
         and classes_add_up(result.by_class, region, row.1, @roads)
     }
   }
 
+  claim if succeeds { identical(result.only, @only) }
   claim if succeeds { result.points == distinct_numbers(@given) }
 
   // The bytes are those of the points, and of no other table.
