@@ -90,6 +90,34 @@ The exit code is 0 if the report is complete, even if it lists faults. A line th
 - Another root, a DOCTYPE, broken markup, a mismatched closing tag, or anything but spacing and comments after the root.
 - A missing, doubled or invalid attribute among those that are read, which NOTES.md lists, or a road with no `nd`.
 
+## Only some classes
+With `--osm`, `--only LIST` totals just the listed classes, such as those that cars can use. It works with `--summary` too. Here one class is misspelt:
+
+    tmp/main --osm --only primary,residental example/map.osm example/regions.txt
+
+    missing: road 101 lacks point 99
+    unused: point 6
+    region     class       segments    metres
+    West End   (all)              1   761.842
+    West End   primary            1   761.842
+    Old Town   (all)              1   686.662
+    Old Town   primary            1   686.662
+    (outside)  (all)              0     0.000
+    (total)    (all)              2  1448.504
+    (total)    primary            2  1448.504
+    (total)    residental         0     0.000
+
+    roads: 1
+    roads passed over: 1
+    roads with missing points: 1
+    ...
+
+**The list.** LIST is one or more classes with commas between them. Each is `(other)`, which a shell needs in quotes, or is made of ASCII letters, digits and underscores. They're matched exactly, so `primary` takes in neither `primary_link` nor `Primary`. Their order doesn't matter, and neither does listing one twice. Any other LIST, a second `--only`, or `--only` without `--osm` is a bad option.
+
+**The table.** Roads of any other class are passed over. They aren't measured, get no rows, and add nothing to any `(all)`. Under `(total)`, every listed class gets a row, even with no segments, so that a misspelt one stands out as 0.
+
+**The counts and faults.** `roads` counts the roads of the listed classes, and `roads passed over` the rest. A road whose number came before is a repeat, whatever the class of either, and counts in neither line. The faults are the same as without `--only`, so a road that's passed over is still reported if it lacks a point, as the footway 101 is above, and the points that it names are still used.
+
 ## Memory
 The hash table (src/sparse.stet) has groups of 64 slots (src/slots.stet). Each has a bitmap and a packed array of just its filled entries, so an empty slot costs two bits and a point 16 bytes. Arrays of the same length are kept side by side in a pool (src/pool.stet), so growing them leaves no holes. The table never holds its entries twice, even while it doubles or lists the unused points in order.
 
@@ -115,8 +143,9 @@ The proofs start from the parsed lines or elements, and stop at the findings and
 - **Repeats.** A road's line is skipped and flagged exactly when its number came before.
 - **Missing points.** A road is reported exactly when it names a point that wasn't given, along with all such points and no others.
 - **Unused points.** Each point that has no tag, and that no road, other way or relation names, is reported once, and no other is. Finding the tags, other ways and relations in the XML, and passing them on, is only tested.
-- **Segments.** Wherever two numbers are side by side in a road and both were given, that segment is counted exactly once, between their first coordinates. Nothing is measured across a missing point, and the regions add up to the total.
-- **Classes.** With `--osm`, a class's total in a region is that of just the roads with that class. A region's classes add up exactly to its `(all)`, and a class's regions to its `(total)`. An `(all)` depends only on the outlines, the points and the roads' lists of points, so it's the same as from plain files.
+- **Segments.** Wherever two numbers are side by side in a road that isn't passed over, and both were given, that segment is counted exactly once, between their first coordinates. Nothing is measured across a missing point, and the regions add up to the total.
+- **Classes.** With `--osm`, a class's total in a region is that of just the roads with that class, unless they're passed over. A region's classes add up exactly to its `(all)`, and a class's regions to its `(total)`. An `(all)` depends only on the outlines, the points and the measured roads' lists of points, so it's the same as from plain files with those roads.
+- **Listed classes.** With `--only`, a listed class has the same segments and metres, in every region, as it has without it. Any other class has none, so each `(all)` is exactly the sum of the listed classes there. What's said above of repeats, missing points and unused points covers the roads that are passed over too. Reading LIST is only tested.
 - **Regions.** A segment goes to the first outline that holds its midpoint, or else to `(outside)`. src/shapes.stet defines "holds" by a ray that's tried on every side, and shares no code with the lookup. By that definition a rectangle holds just its inside and its southern and western borders, and the two halves of a four-cornered outline share out what it held.
 - **Long edges.** No total comes from an outline with an edge that spans more than 180 degrees of longitude, other than one between -180 and 180. The check for such edges refuses no other outline.
 - **Midpoints.** A midpoint is halfway between its ends in latitude and in longitude, the short way around.
@@ -127,6 +156,7 @@ Start with the claims in src/survey.stet. `stet prove --list-claims` lists them 
 ## What's only tested
 - Reading and parsing the files, line numbers, the counts of roads and faults, and the report's wording and order, against a model, on damaged input, and on a map of three million points.
 - Reading OpenStreetMap XML: which ways are roads, their classes, the refusals, and the table's rows and their order, on examples, against a model and on damaged input.
+- Reading `--only` and refusing a bad one, on examples. Its rows and counts, against a model and on a map of a million points.
 - That a map which is cut short never gives totals, on samples with each kind of markup that are cut at every byte.
 - That 190 MB of XML on one line gives the same `(all)` rows as plain files, and that reading it peaks within 4 MB of reading them.
 - That region lines which are run together are refused, and that other names aren't, on generated files and against a plain version of the rule.
