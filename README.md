@@ -136,26 +136,30 @@ With `--osm`, a point costs the same. A way is held only until it closes, at abo
 Each segment is tried against the outlines near its latitude, so thousands of them side by side are slow. With 10,000 in one row, a million points took 12 s.
 
 ## What's proved
-The proofs start from the parsed lines or elements, and stop at the findings and totals, before those are put into words. They're about runs that finish. "A road" here leaves out a line that's skipped because its road's number came before.
+The proofs cover the work between reading the files and printing the report, in runs that finish. These jobs are only tested, and the rules below rely on them:
+- Reading the files and LIST, working out each segment's length, and printing the report.
+- With `--osm`, that no node is dropped or put out of order after it's read, and that no tag, relation or way that isn't a road is dropped. It's proved that no road is dropped, and no point from a plain file.
+
+Below, a road that's skipped as a repeat counts only under "Repeats".
 
 - **Points.** No point is lost, made up or mixed up with another, when an array moves, when the table doubles, or however the numbers collide. Each keeps the first coordinates that it was given, and the count of points is the count of different numbers.
 - **Conflicts.** A line is flagged exactly when it disagrees with the first line that has its number.
-- **Repeats.** A road's line is skipped and flagged exactly when its number came before.
+- **Repeats.** A road is skipped and flagged exactly when an earlier road has its number.
 - **Missing points.** A road is reported exactly when it names a point that wasn't given, along with all such points and no others.
-- **Unused points.** Each point that has no tag, and that no road, other way or relation names, is reported once, and no other is. Finding the tags, other ways and relations in the XML, and passing them on, is only tested.
-- **Segments.** Wherever two numbers are side by side in a road that isn't passed over, and both were given, that segment is counted exactly once, between their first coordinates. Nothing is measured across a missing point, and the regions add up to the total.
-- **Classes.** With `--osm`, a class's total in a region is that of just the roads with that class, unless they're passed over. A region's classes add up exactly to its `(all)`, and a class's regions to its `(total)`. An `(all)` depends only on the outlines, the points and the measured roads' lists of points, so it's the same as from plain files with those roads.
-- **Listed classes.** With `--only`, a listed class has the same segments and metres, in every region, as it has without it. Any other class has none, so each `(all)` is exactly the sum of the listed classes there. What's said above of repeats, missing points and unused points covers the roads that are passed over too. Reading LIST is only tested.
-- **Regions.** A segment goes to the first outline that holds its midpoint, or else to `(outside)`. src/shapes.stet defines "holds" by a ray that's tried on every side, and shares no code with the lookup. By that definition a rectangle holds just its inside and its southern and western borders, and the two halves of a four-cornered outline share out what it held.
+- **Unused points.** Each point that has no tag, and that no road, other way or relation names, is reported once, and no other is.
+- **Segments.** Each segment whose two ends were given is counted exactly once, between their first coordinates, unless `--only` passes its road over. Nothing is measured across a missing point, and the regions add up to the total.
+- **Classes.** With `--osm`, each segment that's measured counts toward its road's class, and no other. A region's classes add up exactly to its `(all)`, and a class's regions to its `(total)`. Each `(all)` is what plain files give for the same points and measured roads.
+- **Listed classes.** With `--only`, a listed class has the same segments and metres, in every region, as it has without it. Any other class has none, so each `(all)` is exactly the sum of the listed classes there. The rules for repeats, missing points and unused points still cover the roads that are passed over.
+- **Regions.** A segment goes to the first outline that holds its midpoint, or else to `(outside)`. An outline holds a midpoint if a line going east from it crosses an odd number of the outline's edges. So a rectangle holds just its inside and its southern and western borders. If a four-cornered outline is cut along a diagonal, each midpoint that it held is in exactly one half.
 - **Long edges.** No total comes from an outline with an edge that spans more than 180 degrees of longitude, other than one between -180 and 180. The check for such edges refuses no other outline.
 - **Midpoints.** A midpoint is halfway between its ends in latitude and in longitude, the short way around.
-- **Memory.** The table's pages hold each point once, and nothing else. The bytes that are reported for points are at least 16 a point plus two bits a slot, and at most 17.75 a point plus about 1 MB.
+- **Memory.** The table stores each point just once. The report's `bytes for points` is at least 16 a point plus two bits a slot, and at most 17.75 a point plus about 1 MB. That the table really takes that much is only tested, and the figure leaves out the roads' numbers and the regions.
 
 Start with the claims in src/survey.stet. `stet prove --list-claims` lists them all.
 
 ## What's only tested
 - Reading and parsing the files, line numbers, the counts of roads and faults, and the report's wording and order, against a model, on damaged input, and on a map of three million points.
-- Reading OpenStreetMap XML: which ways are roads, their classes, the refusals, and the table's rows and their order, on examples, against a model and on damaged input.
+- Reading OpenStreetMap XML: that every node is taken in order, which ways are roads, their classes, the refusals, and the table's rows and their order, on examples, against a model and on damaged input.
 - Reading `--only` and refusing a bad one, on examples. Its rows and counts, against a model and on a map of a million points.
 - That a map which is cut short never gives totals, on samples with each kind of markup that are cut at every byte.
 - That 190 MB of XML on one line gives the same `(all)` rows as plain files, and that reading it peaks within 4 MB of reading them.
