@@ -1165,3 +1165,38 @@ test "a map that's refused is refused in the same way with --only" with scenario
     expect result.exit_code == 1 and result == run_on_osm(map)
   })
 }
+
+const one_cell = "East: -1 0, -1 1, 1 1, 1 0\n"
+
+test "an outline that's commented out after an invisible mark takes no roads" with scenarios {
+  points = "1 0 0\n\u{feff}# 2 5 5\n\u{200b}\u{a0}\n2 0 1\n2 0 2\n"
+  regions = """
+    \u{feff}West: -1 -3, -1 -2, 1 -2, 1 -3
+    \u{feff}# East: -1 0, -1 2, 1 2, 1 0
+     \u{a0}\u{200b}# East: -1 0, -1 2, 1 2, 1 0
+    {one_cell}
+    """
+  stdout = """
+    conflict: point 2 stays at 0.0000000 1.0000000, but line 5 has 0.0000000 2.0000000
+    region     segments      metres
+    West              0       0.000
+    East              1  111195.080
+    (outside)         0       0.000
+    (total)           1  111195.080
+
+    roads: 1
+    roads with missing points: 0
+    repeated roads: 0
+    points: 2
+    unused points: 0
+    conflicting lines: 1
+    bytes for road numbers: 16400
+    slots for points: 64
+    bytes for points: 32784
+    bytes per point: 16392.00
+
+    """
+  with_tool(() => {
+    expect run_on(points, "\u{a0}# 7 1 9\n7 1 2\n", regions) == CommandResult { stdout }
+  })
+}
