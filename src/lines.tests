@@ -15,6 +15,14 @@ test "blank lines and comments are recognized" {
   expect not is_blank_or_comment("1 2 3 # not a comment")
 }
 
+test "what doesn't count at a name's start doesn't count before a #, and all else does" {
+  for code in 0..=0x10ffff {
+    char = Char.of(u32(code)) else continue
+    is_unseen = parse_name("{char}a") == "a"
+    expect is_blank_or_comment("{char}# a") == (is_unseen or char == '#')
+  }
+}
+
 test "an outline's line reads back, unless an edge is too long" (
   first: [Position; 3],
   more: List<Position>,

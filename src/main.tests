@@ -1200,3 +1200,34 @@ test "an outline that's commented out after an invisible mark takes no roads" wi
     expect run_on(points, "\u{a0}# 7 1 9\n7 1 2\n", regions) == CommandResult { stdout }
   })
 }
+
+table Unseen      | text: Str {
+  space           | " "
+  vertical_tab    | "\u{b}"
+  carriage_return | "\r"
+  no_break_space  | "\u{a0}"
+  soft_hyphen     | "\u{ad}"
+  zero_width      | "\u{200b}"
+  wide_space      | "\u{3000}"
+  byte_order_mark | "\u{feff}"
+  language_tag    | "\u{e0001}"
+}
+
+test "a line that's commented out or can't be seen changes nothing, in any file" (
+  marks: List<Unseen>,
+  place: u8,
+) with scenarios {
+  (which, line) = each((0, "9 0 9"), (1, "72 1 2"), (2, "All: -1 0, -1 20, 1 20, 1 0"))
+  rest: List<u8> = each([], concat(["#", line]), concat(["# ", [0xff], line]))
+  var files = [copy sample_points.bytes, copy sample_roads.bytes, copy sample_regions.bytes]
+  var rows = files[which].split('\n').map(row => copy row)
+  at = Int(place) % rows.size
+  rows.insert(at, [])
+  with_tool(() => {
+    files[which] = rows.join("\n")
+    expected = run_on(files[0], files[1], files[2])
+    rows[at] = concat([marks.map(mark => mark.text).join(""), rest])
+    files[which] = rows.join("\n")
+    expect expected.exit_code == 0 and run_on(files[0], files[1], files[2]) == expected
+  })
+}
