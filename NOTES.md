@@ -15,6 +15,7 @@
 12. Ways that aren't roads, relations and tags take no lasting memory.
 13. With `--only`, a listed class has the same segments and metres, in every region, as it has without it.
 14. With `--only`, each `(all)` is exactly the sum of the listed classes there.
+15. A line that's commented out never counts, whatever invisible marks come before it.
 
 ## Other rules
 - Coordinates are rounded to seven decimal places, about a centimetre, with a half going away from zero. Two lines conflict only if they differ after that.

@@ -35,7 +35,7 @@ Lengths are great circles on a sphere of radius 6,371.0088 km, so they can diffe
 | Roads | `NUMBER POINT POINT...` |
 | Regions | `NAME: LATITUDE LONGITUDE, LATITUDE LONGITUDE, ...`, an outline of three or more corners |
 
-A number is any signed 64-bit integer, and points and roads may come in any order. Blank lines and lines that begin with `#` are skipped. Lines end in LF or CR LF, and a file that parts them by CR alone is refused. Each file is read once, so it can be a pipe.
+A number is any signed 64-bit integer, and points and roads may come in any order. Blank lines and lines that begin with `#` are skipped. Spaces and invisible marks, such as a no-break space or a byte order mark, don't count before the `#`, and a line with only those is blank. Lines end in LF or CR LF, and a file that parts them by CR alone is refused. Each file is read once, so it can be a pipe.
 
 A region's name is everything before its line's last colon. If, within that name, the text between any colon and the next comma is a valid corner, the line is refused as two lines that are run together. Names such as `DE:BY`, `Ward 3: North, upper` and `Zone: 1 2` are valid.
 

@@ -40,11 +40,23 @@ pub data Point { number: Int, position: Position, is_tagged: Bool = false }
 pub data Road { number: Int, points: List<Int>, class: Text? = none }
 
 // Where CR alone ends the lines, they all come as one, which could pass for a road or a comment.
+// Before a comment or in a blank line, a CR is only spacing.
 pub fn check_is_one_line(line: [u8]) {
-  if line.trim().has('\r') { fail Problem.bad_line_end }
+  if not line.trim().has('\r') { return }
+  if is_blank_or_comment(line) and not skip_unseen(line).trim().has('\r') { return }
+  fail Problem.bad_line_end
 }
 
-pub fn is_blank_or_comment(line: [u8]) -> Bool { line.trim_start().first() is none | some('#') }
+pub fn is_blank_or_comment(line: [u8]) -> Bool { skip_unseen(line).first() is none | some('#') }
+
+// It takes bytes, since the rest of a comment needn't be UTF-8.
+fn skip_unseen(line: [u8]) -> [u8] {
+  var at = 0
+  while line.decode_char(at) is some((char, size)) and is_unseen(char) { at += size }
+  line[at..]
+}
+
+fn is_unseen(char: Char) -> Bool { char.is_space() or unicode.is_default_ignorable(char) }
 
 // Reads a line such as "17 52.5163 13.3777".
 pub fn parse_point(line: [u8]) -> Point {
@@ -108,7 +120,7 @@ fn has_long_edge(corners: [Position]) -> Bool {
 // Outlines are grouped by name, so what can't be seen mustn't tell two names apart.
 fn parse_name(label: [u8]) -> Text {
   typed = label.utf8() else fail Problem.bad_name
-  unicode.nfc(unicode.trim_where(typed, c => c.is_space() or unicode.is_default_ignorable(c)))
+  unicode.nfc(unicode.trim_where(typed, is_unseen))
 }
 
 fn parse_number(word: [u8]) -> Int { word.to_int() else fail Problem.bad_number }

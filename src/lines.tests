@@ -18,9 +18,15 @@ test "blank lines and comments are recognized" {
 test "what doesn't count at a name's start doesn't count before a #, and all else does" {
   for code in 0..=0x10ffff {
     char = Char.of(u32(code)) else continue
-    is_unseen = parse_name("{char}a") == "a"
-    expect is_blank_or_comment("{char}# a") == (is_unseen or char == '#')
+    is_trimmed = parse_name("{char}a") == "a"
+    expect is_blank_or_comment("{char}# a") == (is_trimmed or char == '#')
   }
+}
+
+test "an invisible mark doesn't hide lines that are parted by CR alone" {
+  expect check_is_one_line(
+    each("\u{feff}# a\r1 0 0", "\u{feff}\ra: 0 0, 0 1, 1 1")
+  ) fails :bad_line_end
 }
 
 test "an outline's line reads back, unless an edge is too long" (
