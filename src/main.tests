@@ -301,6 +301,15 @@ const counts_for_three_roads = """
   bytes per point: 16386.67
   """
 
+fn long_edge_refusal(line_number: Int) -> CommandResult {
+  CommandResult {
+    exit_code: 1,
+    stderr: "roadtotals: regions:{line_number}: an edge spans more than 180 degrees of longitude, "
+      + "so draw two outlines, one on each side of the 180th meridian, "
+      + "or add a corner if the long edge is meant\n",
+  }
+}
+
 test "an outline across the 180th meridian is refused" with scenarios {
   (line_number, regions) = each(
     (1, "Fiji: -20 177, -20 -178, -15 -178, -15 177\n"),
@@ -308,12 +317,7 @@ test "an outline across the 180th meridian is refused" with scenarios {
     (3, "# Only the closing edge.\nHere: 0 0, 0 1, 1 1\n(outside): 0 -90, 40 0, 0 90.0000001\n"),
   )
   with_tool(() => {
-    expect run_on(southern_points, two_roads, regions) == CommandResult {
-      exit_code: 1,
-      stderr: "roadtotals: regions:{line_number}: an edge spans more than 180 degrees of longitude, "
-        + "so draw two outlines, one on each side of the 180th meridian, "
-        + "or add a corner if the long edge is meant\n",
-    }
+    expect run_on(southern_points, two_roads, regions) == long_edge_refusal(line_number)
   })
 }
 
@@ -361,6 +365,42 @@ test "an outline may span half of the map, or all of it" with scenarios {
     """
   with_tool(() => {
     expect run_on(southern_points, two_roads, regions) == CommandResult { stdout }
+  })
+}
+
+// Road 10 is in Fiji, road 11 in Zimbabwe, and road 12 in Antarctica.
+const far_south_points = "1 -18 178\n2 -18.01 178\n3 -18 30\n4 -18.02 30\n5 -80 10\n6 -80.03 10\n"
+
+test "an outline that jumps between 180 and -180 is refused" with scenarios {
+  fiji = "Fiji: -19 177, -19 180, -19 -180, -19 -178, -16 -178, -16 -180, -16 180, -16 177"
+  (line_number, regions) = each(
+    (2, "West: -1 -3, -1 -2, 1 -2, 1 -3\n{fiji}\n"),
+    (1, "Antarctica: -60 -180, -60 -90, -60 0, -60 90, -60 180\n"),
+  )
+  with_tool(() => {
+    expect run_on(far_south_points, three_roads, regions) == long_edge_refusal(line_number)
+  })
+}
+
+test "an edge may cross the whole map along a pole, or in a band" with scenarios {
+  regions = """
+    Antarctica: -70 -180, -65 -60, -68 60, -70 180, -89.99999996 180, -90 -180
+    Fiji: -19 177, -19 180, -16 180, -16 177
+    Tropics: -23 -180, -23 180, 23 179.99999996, 23 -180
+    World: -90 -180, -90 180, 90 180, 90 -180
+    """
+  rows = """
+    region      segments    metres
+    Antarctica         1  3335.852
+    Fiji               1  1111.951
+    Tropics            1  2223.902
+    World              0     0.000
+    (outside)          0     0.000
+    (total)            3  6671.705
+    """
+  with_tool(() => {
+    expect run_on(far_south_points, three_roads, regions)
+      == CommandResult { stdout: "{rows}\n\n{counts_for_three_roads}\n" }
   })
 }
 
