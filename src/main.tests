@@ -382,6 +382,24 @@ test "an outline that jumps between 180 and -180 is refused" with scenarios {
   })
 }
 
+// The box reaches from 177 east to -178, and may have corners on the meridian, written either way.
+// One from pole to pole is left out, since the rule takes its edges along the poles as meant.
+test "a box across the 180th meridian never gets a road on the far side of the globe" (
+  south: List<Bool>,
+  north: List<Bool>,
+) with scenarios {
+  (bottom, top) = each((-19, -16), (-90, -16), (-19, 90))
+  corners = ["{bottom} 177"]
+    + south.map(is_east => "{bottom} {if is_east { 180 } else { -180 }}")
+    + ["{bottom} -178", "{top} -178"]
+    + north.map(is_east => "{top} {if is_east { 180 } else { -180 }}")
+    + ["{top} 177"]
+  with_tool(() => {
+    result = run_on(far_south_points, "11 3 4\n", "Fiji: {corners.join(", ")}")
+    expect result == long_edge_refusal(1) or result.stdout.contains("(outside)         1")
+  })
+}
+
 test "an edge may cross the whole map along a pole, or in a band" with scenarios {
   regions = """
     Antarctica: -70 -180, -65 -60, -68 60, -70 180, -89.99999996 180, -90 -180

@@ -12,14 +12,18 @@ pub const total_name = "(total)"
 pub data Outline { name: Text, corners: List<Position> }
 
 // Sides are straight on the flat map, so one that spans over 180 degrees of longitude goes the long
-// way around the globe. Only one between -180 and 180 is taken to mean that.
+// way around the globe. Only one between -180 and 180 is taken to mean that, and only along a pole
+// or in a band around the world.
 pub spec fn fits_flat_map(corners: [Position]) -> Bool {
-  every i, from in corners { side_fits(from, corners.get(i + 1) else corners[0]) }
+  (every corner in corners { corner.longitude is -1_800_000_000 | 1_800_000_000 })
+    or every i, from in corners { side_fits(from, corners.get(i + 1) else corners[0]) }
 }
 
 spec fn side_fits(a: Position, b: Position) -> Bool {
   (west, east) = (min(a.longitude, b.longitude), max(a.longitude, b.longitude))
-  east - west <= 1_800_000_000 or (west == -1_800_000_000 and east == 1_800_000_000)
+  is_along_pole = a.latitude == b.latitude and a.latitude is -900_000_000 | 900_000_000
+  east - west <= 1_800_000_000
+    or (west == -1_800_000_000 and east == 1_800_000_000 and is_along_pole)
 }
 
 // The first outline that holds a midpoint names its region.
