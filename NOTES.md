@@ -8,7 +8,7 @@
 5. In plain files, a point is reported as unused exactly when no road names it. With `--osm`, that's exactly when none of its nodes has a tag, no way names it, and no relation has it as a member. A road that's skipped as a repeat names no points, but one that's passed over does.
 6. An empty slot costs only a few bits, and the bytes that are reported are those of all of the table's groups and pages.
 7. No choice or order of point and road numbers makes a run slow.
-8. No total ever comes from an outline with an edge that spans more than 180 degrees of longitude, other than one between -180 and 180.
+8. No total ever comes from an outline with an edge that spans more than 180 degrees of longitude, other than one between -180 and 180 that has both ends at the same pole, or whose outline has every corner at -180 or 180.
 9. An OpenStreetMap file that's cut short anywhere before its root closes never gives totals.
 10. With `--osm`, each segment that's measured counts toward exactly one class, so a region's classes add up exactly to its `(all)`, and a class's regions to its `(total)`.
 11. Each `(all)` row is what the same points and roads give in plain files, leaving out any roads that are repeats or passed over.

@@ -41,7 +41,9 @@ A region's name is everything before its line's last colon. If, within that name
 
 Outlines with the same name are one region, and where outlines overlap the first wins. To cut a hole, put an outline named `(outside)` first. None may be named `(total)`.
 
-Edges are straight on a flat map from -180 to 180. An outline is refused if any edge, including the one from the last corner back to the first, joins longitudes that differ by more than 180 degrees, once they're rounded to seven places. So draw a region that crosses the 180th meridian as two outlines, one on each side, and add a corner to an edge that's meant to be so long. The one exception is an edge from -180 to 180, or back, which runs across the whole map, as a box around the world or Antarctica needs.
+Edges are straight on a flat map from -180 to 180. An outline is refused if any edge, including the one from the last corner back to the first, joins longitudes that differ by more than 180 degrees, once they're rounded to seven places. So draw a region that crosses the 180th meridian as two outlines, one on each side, and add a corner to an edge that's meant to be so long. An edge from -180 to 180, or back, runs across the whole map, and is accepted in just two cases, also judged after rounding:
+- Both of its ends are at the same pole. So close a ring around Antarctica with the corners `-90 180, -90 -180`.
+- Every corner of its outline has longitude -180 or 180, as in a band or a box around the world.
 
 The exit code is 0 if the report is complete, even if it lists faults. A line that can't be understood stops the run with 1, and a bad option, a file that can't be read or output that can't be written with 2. If the output's reader leaves early, as `head` does, the run ends quietly with 141.
 
@@ -151,7 +153,7 @@ Below, a road that's skipped as a repeat counts only under "Repeats".
 - **Classes.** With `--osm`, each segment that's measured counts toward its road's class, and no other. A region's classes add up exactly to its `(all)`, and a class's regions to its `(total)`. Each `(all)` is what plain files give for the same points and measured roads.
 - **Listed classes.** With `--only`, a listed class has the same segments and metres, in every region, as it has without it. Any other class has none, so each `(all)` is exactly the sum of the listed classes there. The rules for repeats, missing points and unused points still cover the roads that are passed over.
 - **Regions.** A segment goes to the first outline that holds its midpoint, or else to `(outside)`. An outline holds a midpoint if a line going east from it crosses an odd number of the outline's edges. So a rectangle holds just its inside and its southern and western borders. If a four-cornered outline is cut along a diagonal, each midpoint that it held is in exactly one half.
-- **Long edges.** No total comes from an outline with an edge that spans more than 180 degrees of longitude, other than one between -180 and 180. The check for such edges refuses no other outline.
+- **Long edges.** No total comes from an outline with an edge that spans more than 180 degrees of longitude, other than one between -180 and 180 that has both ends at the same pole, or whose outline has every corner at -180 or 180. The check for such edges refuses no other outline.
 - **Midpoints.** A midpoint is halfway between its ends in latitude and in longitude, the short way around.
 - **Memory.** The table stores each point just once. The report's `bytes for points` is at least 16 a point plus two bits a slot, and at most 17.75 a point plus about 1 MB. That the table really takes that much is only tested, and the figure leaves out the roads' numbers and the regions.
 

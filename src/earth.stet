@@ -49,10 +49,15 @@ pub fn midpoint(a: Position, b: Position) -> Midpoint {
 // The angle between two doubled longitudes, whichever way around is shorter.
 spec fn twice_gap(a: Int, b: Int) -> Int { min((a - b).abs(), 2 * full_turn - (a - b).abs()) }
 
-// Whether the short way from one to the other leaves the flat map. From -180 to 180 there's no way
-// to go but across the whole map, so that doesn't count.
+// Whether the short way from one to the other leaves the flat map.
 pub fn crosses_180th_meridian(a: Position, b: Position) -> Bool {
-  half_turn < (a.longitude - b.longitude).abs() < full_turn
+  (a.longitude - b.longitude).abs() > half_turn
+}
+
+pub fn Position.is_on_180th_meridian(self) -> Bool { @longitude.abs() == half_turn }
+
+pub fn are_at_same_pole(a: Position, b: Position) -> Bool {
+  a.latitude == b.latitude and a.latitude.abs() == quarter_turn
 }
 
 // Returns the great-circle distance, by the haversine formula.

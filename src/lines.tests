@@ -38,8 +38,14 @@ test "an outline's line reads back, unless an edge is too long" (
   corners = (first.list() + more).map(at => Position { ..at, longitude: at.longitude / divisor })
   line = " Zone 2: Köln : {corners.map(corner => corner.degrees()).join(", ")}"
   ring = corners + [corners[0]]
-  spans = List.filled_by(corners.size, i => (ring[i + 1].longitude - ring[i].longitude).abs())
-  if spans.all(span => span <= 1_800_000_000 or span == 3_600_000_000) {
+  is_band = corners.all(at => at.longitude.abs() == 1_800_000_000)
+  fits = List.filled_by(corners.size, i => {
+    span = (ring[i + 1].longitude - ring[i].longitude).abs()
+    is_at_pole = (ring[i + 1].latitude + ring[i].latitude).abs() == 1_800_000_000
+    span <= 1_800_000_000 or (span == 3_600_000_000 and (is_at_pole or is_band))
+  })
+
+  if not fits.has(false) {
     expect parse_outline(line) == Outline { name: "Zone 2: Köln", corners }
   } else {
     expect parse_outline(line) fails :long_edge
@@ -47,32 +53,43 @@ test "an outline's line reads back, unless an edge is too long" (
 }
 
 // Only the edge from `west` to `east` can be too long. It comes at each place, and runs both ways.
-fn each_triangle(west: Str, east: Str) -> Text {
-  var corners: List<Text> = ["0 {west}", "0 {east}", "40 0"]
+fn each_triangle(west: Str, east: Str, latitudes: (Str, Str) = ("0", "0")) -> Text {
+  var corners: List<Text> = ["{latitudes.0} {west}", "{latitudes.1} {east}", "40 0"]
   if each(false, true) { corners.reverse() }
   start = each(0..3)
   "a: {(corners[start..] + corners[..start]).join(", ")}"
 }
 
-test "an edge may span 180 degrees after rounding, or the whole map" {
-  (west, east) = each(
-    ("-90", "90"),
-    ("-90", "90.00000004"),
-    ("-180", "0"),
-    ("-180", "180"),
-    ("-179.99999995", "180.00000004"),
-  )
+test "an edge may span 180 degrees after rounding" {
+  (west, east) = each(("-90", "90"), ("-90", "90.00000004"), ("-180", "0"))
   expect parse_outline(each_triangle(west, east)) succeeds
 }
 
-test "an edge may span nothing between those" {
+test "an edge may span the whole map if both ends are at the same pole after rounding" {
+  (west, east) = each(("-180", "180"), ("-179.99999995", "180.00000004"))
+  at_pole = each(("90", "90"), ("-90", "-89.99999995"))
+  expect parse_outline(each_triangle(west, east, at_pole)) succeeds
+}
+
+test "an edge may not span the whole map anywhere else" {
+  (west, east) = each(("-180", "180"), ("-179.99999995", "180.00000004"))
+  elsewhere = each(("0", "0"), ("90", "-90"), ("90", "89.99999994"), ("-89.9999999", "-89.9999999"))
+  expect parse_outline(each_triangle(west, east, elsewhere)) fails :long_edge
+}
+
+test "a band has every corner at -180 or 180" {
+  expect parse_outline("a: 0 -180, 5 180, 9 179.99999995") succeeds
+  expect parse_outline("a: 0 -180, 5 180, 7 179.9999999, 9 180") fails :long_edge
+}
+
+test "an edge may span nothing between half the map and all of it, even at a pole" {
   (west, east) = each(
     ("-90", "90.00000005"),
     ("-180", "0.0000001"),
     ("-180", "179.9999999"),
     ("-179.9999999", "180"),
   )
-  expect parse_outline(each_triangle(west, east)) fails :long_edge
+  expect parse_outline(each_triangle(west, east, each(("0", "0"), ("90", "90")))) fails :long_edge
 }
 
 test "a name may have what only looks like a corner" {
