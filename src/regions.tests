@@ -45,6 +45,33 @@ test "the bands give the plain version's answers" (shapes: List<List<(Small, Sma
   }
 }
 
+// A saw's teeth are from a centimetre to a degree tall, and it may be anywhere among the others.
+data Saw { south: Small, south_digits: Digits, tooth_digits: Digits, teeth: Teeth }
+type Digits = Int where 0 <= it <= 7
+type Teeth = Int where 1 <= it <= 60
+
+fn Saw.outline(self) -> Outline {
+  (south, tooth) = (@south * 10.pow(@south_digits), 10.pow(@tooth_digits))
+  outline("saw", List.filled_by(@teeth + 1, i => (south + i * tooth, i % 2)) + [(south, 5)])
+}
+
+fn edges_in_band(band: [Strip]) -> Int { band.sum(strip => strip.edges.size) }
+
+test "a lookup's work depends only on the edges at its own latitude" (saws: List<Saw>) {
+  outlines = saws.map(saw => saw.outline())
+  edges = outlines.flat_map(each => edges_of(each.corners))
+  bands = Regions.new(outlines).bands
+  for latitude in edges.flat_map(edge => [Int(edge.south), edge.north - 1, edge.north]) {
+    band = bands.strips.get(bands.band_of(latitude)) else continue
+    needed = edges.count(edge => edge.south <= latitude < edge.north)
+    expect edges_in_band(band) <= 5 * needed + 16
+  }
+
+  // That isn't paid for in memory.
+  expect bands.strips.sum(edges_in_band) <= 3 * edges.size
+  expect bands.strips.size <= 2 * edges.size + 1
+}
+
 test "neighbors share out a border, whichever is listed first" {
   var outlines = [
     outline("upper left", [(0, 0), (9, 6), (9, 0)]),
