@@ -16,6 +16,7 @@
 13. With `--only`, a listed class has the same segments and metres, in every region, as it has without it.
 14. With `--only`, each `(all)` is exactly the sum of the listed classes there.
 15. A line that's commented out never counts, whatever invisible marks come before it.
+16. Rough boxes to the north or south of a detailed outline, or one around the world, don't double the time of a run inside it or add more than a few MB, whichever come first.
 
 ## Other rules
 - Coordinates are rounded to seven decimal places, about a centimetre, with a half going away from zero. Two lines conflict only if they differ after that.

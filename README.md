@@ -135,7 +135,7 @@ Those maps had about one road for every 14 points, and 400 regions of 2,000 corn
 
 With `--osm`, a point costs the same. A way is held only until it closes, at about 25 bytes for each `nd`, and relations, tags and comments are read as they go by. Three million points in 574 MB of XML, with 400 regions and 40 classes, took 6 s and peaked at 56 MB, as the same plain files did in 2.5 s. Each class's row in the table takes up to about 110 bytes, so with 3,000 regions and 86,000 such rows the peak was 9 MB higher.
 
-Each segment is tried against the outlines near its latitude, so thousands of them side by side are slow. With 10,000 in one row, a million points took 12 s.
+The time to find a segment's region depends on how many edges cross its latitude. Outlines to the north or south, or a box around the world, add next to nothing, but many side by side are slow. With 10,000 in one row, a million points took 12 s. Beside a city of 20,000 corners, and at its latitude, 35 boxes made a run 1.6 times as long, and 200 made it 3.6 times.
 
 ## What's proved
 The proofs cover the work between reading the files and printing the report, in runs that finish. These jobs are only tested, and the rules below rely on them:
@@ -167,6 +167,7 @@ Start with the claims in src/survey.stet. `stet prove --list-claims` lists them 
 - That 190 MB of XML on one line gives the same `(all)` rows as plain files, and that reading it peaks within 4 MB of reading them.
 - That region lines which are run together are refused, and that other names aren't, on generated files and against a plain version of the rule.
 - Distances, against known ones and a second formula. The claims about totals use the same distances as the code.
+- That a lookup tries at most five times the edges that cross its latitude, plus 16, on generated outlines. That boxes far to the south or around the world don't double a run's time in a detailed outline, or add 2 MB to its peak, on a million points.
 - That the table's searches end, and that no valid map makes the program panic, including with keys that all collide.
 - That numbers which crowd together in one run don't in the next.
 - That the reported bytes are real. The sizes of an entry, a group and a page are tested against what the heap is asked for, and a whole table against a walk of all that it holds. Another test checks that listing the unused points doesn't copy the table.

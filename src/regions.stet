@@ -11,14 +11,19 @@ part proofs/regions
 // The region for midpoints that are in no outline.
 pub const outside = 0
 
+// Trying this many edges costs little, and a band for fewer would mostly be overhead.
+const spare_edges = 16
+
 // An edge from its southern end to its northern one. It includes the first, but not the second.
 type Edge { south: i32, south_longitude: i32, north: i32, north_longitude: i32 }
 
 // The edges of one outline that reach into one band, and the longitudes that they lie between.
 type Strip { region: Size, west: Int, east: Int, edges: List<Edge> }
 
-// Each band's strips are in the order of their outlines.
-type Bands { south: i32, height: Int, strips: List<List<Strip>> } where height > 0
+// Each cut is the latitude at which one band ends and the next begins. Each band's strips are in
+// the order of their outlines.
+type Bands { cuts: List<i32>, strips: List<List<Strip>> }
+  claim @cuts.is_sorted()
 
 pub type Regions {
   pub readonly names: List<Text>,
@@ -74,25 +79,47 @@ fn Bands.locate(self, midpoint: Midpoint) -> Size? {
   band.first_where(strip => strip.holds(midpoint))?.region
 }
 
-// A band is at least four times as tall as the average edge, so most edges are stored only once,
-// and there are no more bands than edges.
+// Going north, a band grows until it would have over five times the edges that some latitude in it
+// needs, and a few spare. So no outline slows the lookups at other latitudes, and most edges are
+// stored only once.
 fn Bands.sized_for(outlines: [List<Edge>]) -> Bands {
   claim every band in result.strips { band.is_empty() }
 
-  var count = 0, total_height = 0, south = Int.max_value(), north = Int.min_value()
-  for edges in outlines {
-    for edge in edges {
-      count += 1
-      total_height += Int(edge.north) - edge.south
-      (south, north) = (min(south, Int(edge.south)), max(north, Int(edge.north)))
+  souths = sorted_ends(outlines, edge => edge.south)
+  norths = sorted_ends(outlines, edge => edge.north)
+  var cuts = List<i32>(), begun = 0, ended = 0, ended_before_band = 0, fewest_needed = 0
+  while norths.get(ended) is some(north) {
+    invariant cuts.is_sorted()
+    invariant every cut in cuts {
+      (begun >= souths.size or cut <= souths[begun])
+        and (ended >= norths.size or cut <= norths[ended])
+    }
+
+    latitude = min(souths.get(begun) else north, north)
+    while souths.get(begun) == latitude { begun += 1 }
+    while norths.get(ended) == latitude { ended += 1 }
+    needed = begun - ended
+    fewest_needed = min(fewest_needed, needed)
+    if begun - ended_before_band > 5 * fewest_needed + spare_edges {
+      cuts.push(latitude)
+      (ended_before_band, fewest_needed) = (ended, needed)
     }
   }
 
-  if count == 0 { return Bands { south: 0, height: 1, strips: [] } }
+  Bands { strips: List.filled_by(cuts.size + 1, _ => List<Strip>()), cuts }
+}
 
-  height = max(4 * total_height, north - south).ceil_div(count)
-  strips = List.filled_by((north - south).ceil_div(height), _ => List<Strip>())
-  Bands { south: i32(south), height, strips }
+fn sorted_ends(outlines: [List<Edge>], end_of: fn(Edge) -> i32) -> List<i32> {
+  claim result.is_sorted()
+
+  var ends = List<i32>()
+  ends.reserve(outlines.sum(edges => edges.size))
+  for edges in outlines {
+    for edge in edges { ends.push(end_of(edge)) }
+  }
+
+  ends.sort()
+  ends
 }
 
 fn Bands.add(edit self, region: Size, edges: [Edge]) {
@@ -158,7 +185,11 @@ fn Bands.by_band(self, edges: [Edge]) -> Map<Int, List<Edge>> {
   edges_by_band
 }
 
-fn Bands.band_of(self, latitude: Int) -> Int { (latitude - @south).floor_div(@height) }
+fn Bands.band_of(self, latitude: Int) -> Int {
+  claim result == @band_at(latitude)
+
+  @cuts.partition_point(cut => cut <= latitude)
+}
 
 fn Strip.new(region: Size, edges: [Edge]) -> Strip {
   claim result.region == region and result.edges == edges and result.is_bounded()

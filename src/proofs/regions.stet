@@ -12,7 +12,7 @@ spec fn first_region(band: [Strip], midpoint: Midpoint) -> Size? {
   band[first].region
 }
 
-spec fn Bands.band_at(self, latitude: Int) -> Int { (latitude - @south).floor_div(@height) }
+spec fn Bands.band_at(self, latitude: Int) -> Int { @cuts.count(cut => cut <= latitude) }
 
 spec fn Bands.edges_in(self, band: Int, edges: [Edge]) -> [Edge] {
   edges.filter(edge => @band_at(edge.south) <= band <= @band_at(edge.north - 1))
