@@ -1289,3 +1289,21 @@ test "a line that's commented out or can't be seen changes nothing, in any file"
     expect expected.exit_code == 0 and run_on(files[0], files[1], files[2]) == expected
   })
 }
+
+test "a name with a no-break space is refused, and no road is measured" with scenarios {
+  (line_number, way) = each(
+    (2, "<way id='7'><nd ref='1'/><nd\u{a0} ref='2'/>"),
+    (3, "\n<way id='7' \u{a0}action='delete'><nd ref='1'/>"),
+  )
+  map = """
+    <osm><node id="1" lat="0" lon="0"/><node id="3" lat="0" lon="1"/>
+    {way}<nd ref="3"/><tag k="highway" v="primary"/></way></osm>
+
+    """
+  with_tool(() => {
+    expect run_on_osm(map, one_cell) == CommandResult {
+      exit_code: 1,
+      stderr: "roadtotals: map.osm:{line_number}: the XML markup is broken\n",
+    }
+  })
+}
