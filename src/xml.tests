@@ -81,6 +81,41 @@ test "broken markup is refused at the line where it starts, even in an element t
   expect refusal_of(text) == refused(2, :bad_markup)
 }
 
+// The productions NameStartChar and NameChar, from section 2.3 of XML 1.0 (fifth edition).
+const name_start_chars = "3A 41-5A 5F 61-7A C0-D6 D8-F6 F8-2FF 370-37D 37F-1FFF 200C-200D "
+  + "2070-218F 2C00-2FEF 3001-D7FF F900-FDCF FDF0-FFFD 10000-EFFFF"
+
+const name_chars = name_start_chars + " 2D 2E 30-39 B7 0300-036F 203F-2040"
+
+fn ranges_in(production: Str) -> List<(Int, Int)> {
+  production.words().map(range => {
+    ends = range.split('-').map(hex => hex.parse_digits(16) else panic("it's hexadecimal"))
+    (ends[0], ends[ends.size - 1])
+  })
+}
+
+// Tries the character at the start, middle and end of each kind of name, all of them ignored.
+fn check_in_names(code: Int) {
+  char = Char.of(u32(code)) else return
+  (name, production) =
+    each(("{char}a", name_start_chars), ("aaaa{char}a", name_chars), ("\u{df}{char}", name_chars))
+  markup = each("<{name}/>", "<{name}></{name}>", "<b\n{name}=''/>", "<?{name} ?>")
+  is_allowed = ranges_in(production).any(((first, last)) => first <= code <= last)
+  expect refusal_of("<root><skipped>\n{markup}</skipped></root>")
+    == if is_allowed { none } else { refused(2, :bad_markup) }
+}
+
+test "a name is refused just when XML doesn't allow it, at the ends of each range" {
+  (first, last) = each(ranges_in(name_chars))
+  check_in_names(each(first - 1, first, last, last + 1))
+}
+
+type NotAscii = Int where 0x80 <= it <= 0x10ffff
+
+test "a name is refused just when XML doesn't allow it, for any character" (code: NotAscii) {
+  check_in_names(code)
+}
+
 test refusal_of {
   "1 52.5 13.3\n"                          => refused(1, :bad_markup)
   "\n<![CDATA[]]><root/>"                  => refused(2, :bad_markup)
