@@ -38,7 +38,7 @@
 - Numbers and coordinates are written as in plain files, with no spaces inside the quotes. Names and values are compared exactly, so `area="Yes"` is still a road.
 - An element out of its place, such as a `node` inside a way, is an unknown one.
 - Markup has to be sound even where it's ignored or skipped. Bytes that aren't UTF-8, control characters that XML forbids, a bare `&`, an unknown entity, and `--` inside a comment are refused.
-- Text and CDATA inside the root are ignored, and so are processing instructions before it closes. Only spacing may come before the declaration, and what that says is ignored.
+- Text and CDATA inside the root are ignored, and so are processing instructions before it closes. Only spacing may come before the declaration, and what that says is ignored, even the names in it. Its `xml` may be in any case.
 - A line feed at the very end of a file doesn't begin another line. An empty file is cut short at line 1.
 - The first fault in the file is the one that's reported. A fault in a tag or a comment is at the line of its `<`, but a byte that isn't allowed is at its own line.
 - If the run stops inside a node, after its opening tag, that node's conflict has been listed. A way counts only once it closes.

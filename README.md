@@ -89,6 +89,7 @@ The exit code is 0 if the report is complete, even if it lists faults. A line th
 - A file that ends before its root closes, as a broken download does, is "cut short", at its last line.
 - A `remark` directly under the root, which Overpass adds when it gives up part way, means that the map may be "incomplete".
 - A node after a way or relation that wasn't skipped gets "nodes must come first". Ways and relations may mix.
+- A name that XML 1.0 (fifth edition) doesn't allow, such as one with a no-break space, even where it would be ignored. Names such as `straße` are valid.
 - Another root, a DOCTYPE, broken markup, a mismatched closing tag, or anything but spacing and comments after the root.
 - A missing, doubled or invalid attribute among those that are read, which NOTES.md lists, or a road with no `nd`.
 

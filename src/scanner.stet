@@ -58,7 +58,7 @@ pub inline fn Scanner.accept(edit self, expected: [u8]) -> Bool {
 }
 
 // Steps up to the next of the `stops`, and passes what it steps over to `add`, in pieces.
-pub inline fn Scanner.read_until(edit self, stops: AsciiSet, add: fn([u8])) {
+pub inline fn Scanner.read_until<E>(edit self, stops: AsciiSet, add: fn([u8]) fails E) {
   loop {
     size = @text[@at..].find_in_or_end(stops)
     add(@text[@at..@at + size])

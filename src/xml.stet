@@ -162,11 +162,41 @@ fn Attributes.read_one(edit self, edit scanner: Scanner, is_wanted: fn([u8], Att
   read_value(edit scanner, _ => {})
 }
 
-// Adds the name to `names`. Any character that isn't ASCII may be in one.
+// Adds the name to `names`.
 fn read_name(edit scanner: Scanner, edit names: List<u8>) {
   first = scanner.peek()
   if not_in_names.has(first) or first is '0'..='9' | '-' | '.' { fail scanner.refusal(:bad_markup) }
-  scanner.read_until(not_in_names, piece => names.extend(piece))
+  start = names.size
+  scanner.read_until(not_in_names, piece => {
+    if not piece.is_ascii() { check_name(piece, is_start: names.size == start) }
+    names.extend(piece)
+  }) catch Problem(problem) {
+    fail scanner.refusal(problem)
+  }
+}
+
+// The scanner's pieces never cut a character in two.
+fn check_name(piece: [u8], is_start: Bool) {
+  var at = 0
+  while piece.decode_char(at) is some((char, size)) {
+    is_allowed = if is_start and at == 0 { may_start_name(char) } else { may_be_in_name(char) }
+    if not is_allowed { fail Problem.bad_markup }
+    at += size
+  }
+}
+
+// These two are NameStartChar and NameChar in XML 1.0 (fifth edition).
+fn may_start_name(char: Char) -> Bool {
+  char is ':' | 'A'..='Z' | '_' | 'a'..='z'
+    or Int(char) is 0xc0..=0xd6 | 0xd8..=0xf6 | 0xf8..=0x2ff | 0x370..=0x37d | 0x37f..=0x1fff
+    or Int(char) is 0x200c..=0x200d | 0x2070..=0x218f | 0x2c00..=0x2fef | 0x3001..=0xd7ff
+    or Int(char) is 0xf900..=0xfdcf | 0xfdf0..=0xfffd | 0x10000..=0xeffff
+}
+
+fn may_be_in_name(char: Char) -> Bool {
+  may_start_name(char)
+    or char is '-' | '.' | '0'..='9'
+    or Int(char) is 0xb7 | 0x300..=0x36f | 0x203f..=0x2040
 }
 
 fn read_value(edit scanner: Scanner, add: fn([u8])) {

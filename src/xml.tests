@@ -101,8 +101,9 @@ fn check_in_names(code: Int) {
     each(("{char}a", name_start_chars), ("aaaa{char}a", name_chars), ("\u{df}{char}", name_chars))
   markup = each("<{name}/>", "<{name}></{name}>", "<b\n{name}=''/>", "<?{name} ?>")
   is_allowed = ranges_in(production).any(((first, last)) => first <= code <= last)
+  problem: Problem = if markup.starts_with("</a>") { :bad_closing_tag } else { :bad_markup }
   expect refusal_of("<root><skipped>\n{markup}</skipped></root>")
-    == if is_allowed { none } else { refused(2, :bad_markup) }
+    == if is_allowed { none } else { refused(2, problem) }
 }
 
 test "a name is refused just when XML doesn't allow it, at the ends of each range" {
@@ -114,6 +115,11 @@ type NotAscii = Int where 0x80 <= it <= 0x10ffff
 
 test "a name is refused just when XML doesn't allow it, for any character" (code: NotAscii) {
   check_in_names(code)
+}
+
+test "a bad name is reported ahead of a later fault in it" {
+  expect refusal_of(each("<root>\n<b\u{a0}", "<root>\n<b\u{a0}\u{1}/></root>"))
+    == refused(2, :bad_markup)
 }
 
 test refusal_of {
