@@ -1307,3 +1307,64 @@ test "a name with a no-break space is refused, and no road is measured" with sce
     }
   })
 }
+
+test "a long coordinate that's just under a half gives no conflict" with scenarios {
+  points = """
+    1 52.5163 0
+    1 52.516300049999998 0
+    1 5.2516300049999999999999999e1 -0.00000004999999999999999999
+    1 52.51630005 0
+    2 52.5263 0
+    """
+  stdout = """
+    conflict: point 1 stays at 52.5163000 0.0000000, but line 4 has 52.5163001 0.0000000
+    region     segments    metres
+    East              0     0.000
+    (outside)         1  1111.951
+    (total)           1  1111.951
+
+    roads: 1
+    roads with missing points: 0
+    repeated roads: 0
+    points: 2
+    unused points: 0
+    conflicting lines: 1
+    bytes for road numbers: 16400
+    slots for points: 64
+    bytes for points: 32784
+    bytes per point: 16392.00
+
+    """
+  with_tool(() => {
+    expect run_on(points, "7 1 2\n", one_cell) == CommandResult { stdout }
+  })
+}
+
+test "a map may have long coordinates, and names that aren't ASCII" with scenarios {
+  map = """
+    <osm><straße größe="1"/><node id="1" lat="0" lon="0"/><node id="3" lat="0" lon="1"/>
+    <node id="3" lat="0" lon="1.00000004999999999999"/>
+    <way id="7" 名="a\u{a0}b"><nd ref="1"/><nd ref="3"/><tag k="highway" v="primary"/></way></osm>
+    """
+  stdout = """
+    region     class    segments      metres
+    East       (all)           1  111195.080
+    East       primary         1  111195.080
+    (outside)  (all)           0       0.000
+    (total)    (all)           1  111195.080
+    (total)    primary         1  111195.080
+
+    roads: 1
+    roads with missing points: 0
+    repeated roads: 0
+    points: 2
+    unused points: 0
+    conflicting lines: 0
+    bytes for road numbers: 16400
+    slots for points: 64
+    bytes for points: 32784
+    bytes per point: 16392.00
+
+    """
+  with_tool(() => { expect run_on_osm(map, one_cell) == CommandResult { stdout } })
+}
