@@ -23,6 +23,40 @@ test "an eighth decimal place rounds as it's written" (position: Position) {
   expect Position.parse("{angle_text(latitude)}{digit}", "0")?.latitude == Latitude.of(rounded)
 }
 
+// Only the eighth place decides, even when a long run of nines or zeros comes next.
+test "an angle rounds as it's written, however many digits it has and wherever its point is" (
+  position: Position,
+  run: u8,
+  point: u8,
+) {
+  (longitude, eighth) = (position.longitude, each(0, 4, 5, 9))
+  digits = "{longitude.abs().zero_pad(12)}{eighth}" + each("0", "9").repeat(run) + "1"
+  sign = if longitude < 0 { "-" } else { each("", "+") }
+  at = each(5, Int(point) % (digits.size + 1))
+  written = "{sign}{digits[..at]}.{digits[at..]}" + if at == 5 { "" } else { "e{5 - at}" }
+  rounded = longitude + if eighth < 5 { 0 } else if longitude < 0 { -1 } else { 1 }
+  expect Position.parse("0", written)?.longitude == Longitude.of(rounded)
+}
+
+test "an angle may be written in just the ways that a float may" {
+  var texts: List<Text> = [""]
+  for _ in 0..6 {
+    texts = texts.flat_map(text => ["0", "7", ".", "-", "+", "e", "E", " "].map(c => text + c))
+    for text in texts {
+      float = text.to_float().map(degrees => (degrees * 1e7).round())
+      expected = float?.to_int(-1_800_000_000, 1_800_000_000)
+      expect Position.parse("0", text)?.longitude == expected
+    }
+  }
+}
+
+test "an exponent may be as long as it likes" {
+  (huge, zeros) = ("9".repeat(30), "0".repeat(2000))
+  expect at("0e{huge}", "-1e-{huge}").degrees() == "0.0000000 0.0000000"
+  expect at("0.{zeros}15e2002", "15{zeros}e-{zeros}2000").degrees() == "15.0000000 15.0000000"
+  expect Position.parse("0", each("1e{huge}", "1{zeros}", huge)) is none
+}
+
 test "what isn't on the globe is refused" {
   expect Position.parse(each("90.0000001", "-91", "nan", "inf", "1e300", "", "1,5"), "0") is none
   expect Position.parse("0", each("180.0000001", "-181", "east")) is none
