@@ -19,7 +19,7 @@
 16. Rough boxes to the north or south of a detailed outline, or one around the world, don't double the time of a run inside it or add more than a few MB, whichever come first.
 
 ## Other rules
-- Coordinates are rounded to seven decimal places, about a centimetre, with a half going away from zero. Two lines conflict only if they differ after that.
+- Coordinates are rounded as they're written, however many digits they have, to seven decimal places, about a centimetre, with a half going away from zero. Two lines conflict only if they differ after that.
 - Two ways of writing one place conflict, such as longitudes 180 and -180, or two longitudes at a pole.
 - The rest of a road with a missing point counts. Only the segments that touch the missing point are left out.
 - If a road's number comes again, the later line is flagged and skipped.

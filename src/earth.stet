@@ -1,4 +1,5 @@
 // Positions on the globe, and the length and midpoint of the segment between two of them.
+import decimal
 import math { pi }
 
 // Angles are whole numbers of ten-millionths of a degree, as in OpenStreetMap's database. That's
@@ -9,9 +10,6 @@ const half_turn = 180 * units_per_degree
 const full_turn = 360 * units_per_degree
 
 const mean_radius_mm = 6_371_008_800.0
-
-// Its units are the same ten-millionths.
-type Degrees = Decimal(7)
 
 pub type Latitude = Int where -quarter_turn <= it <= quarter_turn
 pub type Longitude = Int where -half_turn <= it <= half_turn
@@ -73,8 +71,24 @@ pub fn distance_mm(a: Position, b: Position) -> Size {
 
 fn radians(angle: Int) -> F64 { F64(angle) * (pi / F64(half_turn)) }
 
+// Reads the digits as far as the eighth place, which alone decides the rounding. Going through a
+// float would round twice.
 fn parse_angle(degrees: [u8]) -> Int? {
-  Degrees.from_float(try degrees.to_float(), :half_up)?.units
+  written = try decimal.split(try degrees.utf8())
+  var tenths_of_units = 0, digits_left = written.whole.size + written.exponent + 8
+  for digits in [written.whole, written.fraction] {
+    for digit in digits.bytes.first_items(max(digits_left, 0)) {
+      tenths_of_units = 10 * tenths_of_units + (digit - '0')
+      if tenths_of_units > 10 * full_turn { return none }
+    }
+
+    digits_left -= digits.size
+  }
+
+  // Any places that weren't written are zeros.
+  tenths_of_units = try decimal.from_digits(tenths_of_units, max(digits_left, 0), 0)
+  units = tenths_of_units / 10 + Int(tenths_of_units % 10 >= 5)
+  if written.is_negative { -units } else { units }
 }
 
 fn angle_text(angle: Longitude) -> Text {
