@@ -23,6 +23,7 @@
 - Two ways of writing one place conflict, such as longitudes 180 and -180, or two longitudes at a pole.
 - The rest of a road with a missing point counts. Only the segments that touch the missing point are left out.
 - If a road's number comes again, the later line is flagged and skipped.
+- A carriage return among the marks before a comment, or in a blank line, is only spacing. Inside any other line, or a comment's own text, it's refused.
 - A comment runs to the end of its line. So a region's line that's run together with a comment before it is skipped, and not refused.
 - Regions' names are compared without any spaces or invisible marks at their ends, and however their accents are encoded. Case counts.
 - Where outlines overlap, the first in the file wins. A midpoint in none of them counts toward `(outside)`.

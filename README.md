@@ -121,6 +121,27 @@ With `--osm`, `--only LIST` totals just the listed classes, such as those that c
 
 **The counts and faults.** `roads` counts the roads of the listed classes, and `roads passed over` the rest. A road whose number came before is a repeat, whatever the class of either, and counts in neither line. The faults are the same as without `--only`, so a road that's passed over is still reported if it lacks a point, as the footway 101 is above, and the points that it names are still used.
 
+## Limits
+These can give wrong totals with exit code 0 and no warning.
+
+**Plain files**
+- **A file that's cut short can go unnoticed.** If `2 52.5170 13.3889` stops at `2 52.5170 1`, the point just moves. Check a download's size or checksum first.
+- **Road lines that are run together can go unnoticed.** If a file ends in `7 1 2` with no line feed, and is joined to one that begins `8 2 3`, they give one road, `7 1 28 2 3`. A line that's run onto the end of a comment is lost, in any file. So end each file with a line feed before you join them.
+- A file that's overwritten during a run can give a mix of the old and the new.
+
+**Regions**
+- A name that begins with `#`, such as `#1 District`, makes its line a comment.
+- Names that look the same are two regions if they differ inside, as by a no-break space.
+- A hole is cut from every later outline, so put an enclave's own outline before it.
+- An outline that holds nothing or crosses itself isn't refused, as when its corners are listed twice or out of order.
+- An edge along a pole from 180 to -180 always runs across the whole map. So draw a slice from pole to pole that crosses the 180th meridian as two outlines, or it gets the rest of the globe.
+
+**OpenStreetMap files**
+- An `error` under the root, an `osm` inside another and a `way` inside a way are ignored, as unknown elements. So is an `nd` with a zero-width joiner or a byte order mark in its name, since XML allows those.
+- In a history file, a road that was deleted still counts by its earlier version.
+
+REGIONS is read first, then POINTS and ROADS, or MAP. Named pipes that are filled one by one in another order hang.
+
 ## Memory
 The hash table (src/sparse.stet) has groups of 64 slots (src/slots.stet). Each has a bitmap and a packed array of just its filled entries, so an empty slot costs two bits and a point 16 bytes. Arrays of the same length are kept side by side in a pool (src/pool.stet), so growing them leaves no holes. The table never holds its entries twice, even while it doubles or lists the unused points in order.
 
@@ -166,6 +187,7 @@ Start with the claims in src/survey.stet. `stet prove --list-claims` lists them 
 - Reading `--only` and refusing a bad one, on examples. Its rows and counts, against a model and on a map of a million points.
 - That a map which is cut short never gives totals, on samples with each kind of markup that are cut at every byte.
 - That 190 MB of XML on one line gives the same `(all)` rows as plain files, and that reading it peaks within 4 MB of reading them.
+- That a line which is commented out never counts, after each invisible mark and mixes of them. That coordinates round as they're written, on generated ones of up to 269 digits. That names are refused just as XML says, at the ends of each of its ranges and on generated characters.
 - That region lines which are run together are refused, and that other names aren't, on generated files and against a plain version of the rule.
 - Distances, against known ones and a second formula. The claims about totals use the same distances as the code.
 - That a lookup tries at most five times the edges that cross its latitude, plus 16, on generated outlines. That boxes far to the south or around the world don't double a run's time in a detailed outline, or add 2 MB to its peak, on a million points.
