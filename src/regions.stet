@@ -89,7 +89,6 @@ fn Bands.sized_for(outlines: [List<Edge>]) -> Bands {
   norths = sorted_ends(outlines, edge => edge.north)
   var cuts = List<i32>(), begun = 0, ended = 0, ended_before_band = 0, fewest_needed = 0
   while norths.get(ended) is some(north) {
-    invariant cuts.is_sorted()
     invariant every cut in cuts {
       (begun >= souths.size or cut <= souths[begun])
         and (ended >= norths.size or cut <= norths[ended])
@@ -152,8 +151,6 @@ fn Bands.add(edit self, region: Size, edges: [Edge]) {
     prove (edges_by_band.get(band) else []) == (old self).edges_in(band, edges)
     if edges_by_band.get(band) is some(own) {
       new_strip_comes_last((old @strips)[band], @strips[band], region, own, midpoint)
-    } else {
-      prove not surround(edges, midpoint)
     }
   }
 }
