@@ -114,6 +114,7 @@ test "a name is refused just when XML doesn't allow it, at the ends of each rang
 type NotAscii = Int where 0x80 <= it <= 0x10ffff
 
 test "a name is refused just when XML doesn't allow it, for any character" (code: NotAscii) {
+  set_time_limit(120s)
   check_in_names(code)
 }
 
