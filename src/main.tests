@@ -10,6 +10,42 @@ fn run_on(points: [u8], roads: [u8] = "", regions: [u8] = "", flags: Str = "") -
   run_command("points roads regions {flags}")
 }
 
+// The counts below a report's table.
+data Counts {
+  roads: Int,
+  passed_over: Int? = none,  // Only --only gives this line.
+  with_missing_points: Int = 0,
+  repeats: Int = 0,
+  points: Int,
+  unused: Int = 0,
+  conflicts: Int = 0,
+}
+
+// All that a run on a small map gives. `rows` has its findings and its table.
+fn report_of(rows: Str, counts: Counts) -> CommandResult {
+  passed_over = counts.passed_over.map(count => "\nroads passed over: {count}") else ""
+  point_bytes = small_table_bytes(counts.points)
+  stdout = """
+    {rows}
+
+    roads: {counts.roads}{passed_over}
+    roads with missing points: {counts.with_missing_points}
+    repeated roads: {counts.repeats}
+    points: {counts.points}
+    unused points: {counts.unused}
+    conflicting lines: {counts.conflicts}
+    bytes for road numbers: {small_table_bytes(counts.roads + (counts.passed_over else 0))}
+    slots for points: 64
+    bytes for points: {point_bytes}
+    bytes per point: {(F64(point_bytes) / F64(counts.points)).to_fixed(2)}
+
+    """
+  CommandResult { stdout }
+}
+
+// Until a table first doubles it has one group, whose array takes a page for each length it's had.
+fn small_table_bytes(entries: Int) -> Int { 16 + 16_384 * entries }
+
 const sample_points = "# number lat lon\r\n1 0 8\r\n\r\n1 0.0 8.00\r\n1 5 5\n2 0 9\n3 0 10\n4 0 11\n5 0 12\n10 1 1\n6 1 1"
 
 const sample_roads = "70 1 2 3 4\n71 1 9 4 5 8 9\n70 1 2 6\n"
@@ -288,19 +324,6 @@ const southern_points = "1 -18 178\n2 -18.01 178\n3 -18 31\n4 -18.02 31\n"
 const two_roads = "10 1 2\n11 3 4\n"
 const three_roads = "10 1 2\n11 3 4\n12 5 6\n"
 
-const counts_for_three_roads = """
-  roads: 3
-  roads with missing points: 0
-  repeated roads: 0
-  points: 6
-  unused points: 0
-  conflicting lines: 0
-  bytes for road numbers: 49168
-  slots for points: 64
-  bytes for points: 98320
-  bytes per point: 16386.67
-  """
-
 fn long_edge_refusal(line_number: Int) -> CommandResult {
   CommandResult {
     exit_code: 1,
@@ -334,8 +357,7 @@ test "a region in two outlines gets a road that crosses the 180th meridian" with
     (total)           3  7589.308
     """
   with_tool(() => {
-    expect run_on(points, three_roads, regions)
-      == CommandResult { stdout: "{rows}\n\n{counts_for_three_roads}\n" }
+    expect run_on(points, three_roads, regions) == report_of(rows, Counts { roads: 3, points: 6 })
   })
 }
 
@@ -344,27 +366,16 @@ test "an outline may span half of the map, or all of it" with scenarios {
     Half: -30 -90, -30 90.00000004, 30 90, 30 -90
     World: -90 -180, -90 180, 90 180, 90 -180
     """
-  stdout = """
+  rows = """
     region     segments    metres
     Half              1  2223.902
     World             1  1111.951
     (outside)         0     0.000
     (total)           2  3335.853
-
-    roads: 2
-    roads with missing points: 0
-    repeated roads: 0
-    points: 4
-    unused points: 0
-    conflicting lines: 0
-    bytes for road numbers: 32784
-    slots for points: 64
-    bytes for points: 65552
-    bytes per point: 16388.00
-
     """
+  counts = Counts { roads: 2, points: 4 }
   with_tool(() => {
-    expect run_on(southern_points, two_roads, regions) == CommandResult { stdout }
+    expect run_on(southern_points, two_roads, regions) == report_of(rows, counts)
   })
 }
 
@@ -418,7 +429,7 @@ test "an edge may cross the whole map along a pole, or in a band" with scenarios
     """
   with_tool(() => {
     expect run_on(far_south_points, three_roads, regions)
-      == CommandResult { stdout: "{rows}\n\n{counts_for_three_roads}\n" }
+      == report_of(rows, Counts { roads: 3, points: 6 })
   })
 }
 
@@ -455,7 +466,7 @@ test "a name may have colons, commas and numbers" with scenarios {
     """
   with_tool(() => {
     expect run_on(cell_points + "5 0.5 2.5\n6 0.53 2.5\n", three_roads, regions)
-      == CommandResult { stdout: "{rows}\n\n{counts_for_three_roads}\n" }
+      == report_of(rows, Counts { roads: 3, points: 6 })
   })
 }
 
@@ -523,7 +534,7 @@ test "each class of road gets its own rows" with scenarios {
     </osm>
 
     """
-  stdout = """
+  rows = """
     region     class    segments      metres
     West       (all)           2   23350.120
     West       footway         1    1111.951
@@ -536,20 +547,9 @@ test "each class of road gets its own rows" with scenarios {
     (total)    (other)         1  200143.523
     (total)    footway         1    1111.951
     (total)    primary         2   55595.423
-
-    roads: 3
-    roads with missing points: 0
-    repeated roads: 0
-    points: 5
-    unused points: 0
-    conflicting lines: 0
-    bytes for road numbers: 49168
-    slots for points: 64
-    bytes for points: 81936
-    bytes per point: 16387.20
-
     """
-  with_tool(() => { expect run_on_osm(map) == CommandResult { stdout } })
+  counts = Counts { roads: 3, points: 5 }
+  with_tool(() => { expect run_on_osm(map) == report_of(rows, counts) })
 }
 
 test "a point with a tag, or in any way or relation, is used" with scenarios {
@@ -568,7 +568,7 @@ test "a point with a tag, or in any way or relation, is used" with scenarios {
     </osm>
 
     """
-  stdout = """
+  rows = """
     unused: point 6
     region     class    segments     metres
     West       (all)           1  11119.491
@@ -577,20 +577,9 @@ test "a point with a tag, or in any way or relation, is used" with scenarios {
     (outside)  (all)           0      0.000
     (total)    (all)           1  11119.491
     (total)    service         1  11119.491
-
-    roads: 1
-    roads with missing points: 0
-    repeated roads: 0
-    points: 6
-    unused points: 1
-    conflicting lines: 0
-    bytes for road numbers: 16400
-    slots for points: 64
-    bytes for points: 98320
-    bytes per point: 16386.67
-
     """
-  with_tool(() => { expect run_on_osm(map) == CommandResult { stdout } })
+  counts = Counts { roads: 1, points: 6, unused: 1 }
+  with_tool(() => { expect run_on_osm(map) == report_of(rows, counts) })
 }
 
 test "an OpenStreetMap file's faults are listed, leaving deleted elements aside" with scenarios {
@@ -610,7 +599,7 @@ test "an OpenStreetMap file's faults are listed, leaving deleted elements aside"
     </osm>
 
     """
-  stdout = """
+  rows = """
     conflict: point 2 stays at 0.1000000 0.2000000, but line 4 has 0.9000000 0.2000000
     missing: road 10 lacks point 3
     repeat: road 10 is on line 10, so line 11 is skipped
@@ -623,20 +612,17 @@ test "an OpenStreetMap file's faults are listed, leaving deleted elements aside"
     (outside)  (all)               0      0.000
     (total)    (all)               1  11119.491
     (total)    residential         1  11119.491
-
-    roads: 2
-    roads with missing points: 2
-    repeated roads: 1
-    points: 4
-    unused points: 1
-    conflicting lines: 1
-    bytes for road numbers: 32784
-    slots for points: 64
-    bytes for points: 65552
-    bytes per point: 16388.00
-
     """
-  with_tool(() => { expect run_on_osm(map) == CommandResult { stdout } })
+  counts = Counts {
+    roads: 2,
+    with_missing_points: 2,
+    repeats: 1,
+    points: 4,
+    unused: 1,
+    conflicts: 1,
+  }
+
+  with_tool(() => { expect run_on_osm(map) == report_of(rows, counts) })
 }
 
 test "a whole map may be on one line" with scenarios {
@@ -649,7 +635,7 @@ test "a whole map may be on one line" with scenarios {
     <!-- <nd ref='3'/> --><nd ref='2'/><tag k='highway' v='path'/>
     <tag k='name' v='Straße &lt;1&gt;'/></way></osm><!-- end -->
     """
-  stdout = """
+  rows = """
     region     class          segments     metres
     West       (all)                 0      0.000
     East       (all)                 1  11119.508
@@ -657,21 +643,10 @@ test "a whole map may be on one line" with scenarios {
     (outside)  (all)                 0      0.000
     (total)    (all)                 1  11119.508
     (total)    living_street         1  11119.508
-
-    roads: 1
-    roads with missing points: 0
-    repeated roads: 0
-    points: 3
-    unused points: 1
-    conflicting lines: 0
-    bytes for road numbers: 16400
-    slots for points: 64
-    bytes for points: 49168
-    bytes per point: 16389.33
-
     """
+  counts = Counts { roads: 1, points: 3, unused: 1 }
   with_tool(() => {
-    expect run_on_osm(map.replace("\n", ""), flags: "--summary") == CommandResult { stdout }
+    expect run_on_osm(map.replace("\n", ""), flags: "--summary") == report_of(rows, counts)
   })
 }
 
@@ -925,7 +900,7 @@ const three_classes = """
   """
 
 test "--only totals just the listed classes" with scenarios {
-  stdout = """
+  rows = """
     region     class        segments     metres
     West       (all)               1  22238.169
     West       primary             1  22238.169
@@ -936,23 +911,10 @@ test "--only totals just the listed classes" with scenarios {
     (total)    (all)               3  66714.931
     (total)    primary             2  55595.423
     (total)    residential         1  11119.508
-
-    roads: 2
-    roads passed over: 1
-    roads with missing points: 0
-    repeated roads: 0
-    points: 4
-    unused points: 0
-    conflicting lines: 0
-    bytes for road numbers: 49168
-    slots for points: 64
-    bytes for points: 65552
-    bytes per point: 16388.00
-
     """
+  counts = Counts { roads: 2, passed_over: 1, points: 4 }
   with_tool(() => {
-    expect run_on_osm(three_classes, flags: "--only residential,primary")
-      == CommandResult { stdout }
+    expect run_on_osm(three_classes, flags: "--only residential,primary") == report_of(rows, counts)
   })
 }
 
@@ -968,7 +930,7 @@ test "classes are matched exactly, and a misspelt one stands out as 0" with scen
     </osm>
 
     """
-  stdout = """
+  rows = """
     region     class       segments     metres
     West       (all)              1  22238.169
     West       primary            1  22238.169
@@ -978,22 +940,10 @@ test "classes are matched exactly, and a misspelt one stands out as 0" with scen
     (total)    (all)              2  55595.423
     (total)    primary            2  55595.423
     (total)    residental         0      0.000
-
-    roads: 1
-    roads passed over: 2
-    roads with missing points: 0
-    repeated roads: 0
-    points: 3
-    unused points: 0
-    conflicting lines: 0
-    bytes for road numbers: 49168
-    slots for points: 64
-    bytes for points: 49168
-    bytes per point: 16389.33
-
     """
+  counts = Counts { roads: 1, passed_over: 2, points: 3 }
   with_tool(() => {
-    expect run_on_osm(map, flags: "--only residental,primary,primary") == CommandResult { stdout }
+    expect run_on_osm(map, flags: "--only residental,primary,primary") == report_of(rows, counts)
   })
 }
 
@@ -1008,7 +958,7 @@ test "(other) can be listed" with scenarios {
     </osm>
 
     """
-  stdout = """
+  rows = """
     region     class    segments      metres
     West       (all)           0       0.000
     East       (all)           1   11119.508
@@ -1017,22 +967,10 @@ test "(other) can be listed" with scenarios {
     (outside)  (other)         1  200140.169
     (total)    (all)           2  211259.677
     (total)    (other)         2  211259.677
-
-    roads: 1
-    roads passed over: 1
-    roads with missing points: 0
-    repeated roads: 0
-    points: 3
-    unused points: 0
-    conflicting lines: 0
-    bytes for road numbers: 32784
-    slots for points: 64
-    bytes for points: 49168
-    bytes per point: 16389.33
-
     """
+  counts = Counts { roads: 1, passed_over: 1, points: 3 }
   with_tool(() => {
-    expect run_on_osm(map, flags: "--only (other)") == CommandResult { stdout }
+    expect run_on_osm(map, flags: "--only (other)") == report_of(rows, counts)
   })
 }
 
@@ -1052,7 +990,7 @@ const repeats_across_classes = """
   """
 
 test "with --only, a repeat counts in neither line, whatever its class" with scenarios {
-  stdout = """
+  rows = """
     conflict: point 2 stays at 0.5000000 0.9000000, but line 6 has 0.9000000 0.9000000
     repeat: road 10 is on line 7, so line 8 is skipped
     missing: road 11 lacks point 99
@@ -1065,27 +1003,24 @@ test "with --only, a repeat counts in neither line, whatever its class" with sce
     (outside)  (all)           0      0.000
     (total)    (all)           1  22238.169
     (total)    primary         1  22238.169
-
-    roads: 1
-    roads passed over: 1
-    roads with missing points: 1
-    repeated roads: 2
-    points: 4
-    unused points: 1
-    conflicting lines: 1
-    bytes for road numbers: 32784
-    slots for points: 64
-    bytes for points: 65552
-    bytes per point: 16388.00
-
     """
+  counts = Counts {
+    roads: 1,
+    passed_over: 1,
+    with_missing_points: 1,
+    repeats: 2,
+    points: 4,
+    unused: 1,
+    conflicts: 1,
+  }
+
   with_tool(() => {
-    expect run_on_osm(repeats_across_classes, flags: "--only primary") == CommandResult { stdout }
+    expect run_on_osm(repeats_across_classes, flags: "--only primary") == report_of(rows, counts)
   })
 }
 
 test "--only works with --summary" with scenarios {
-  stdout = """
+  rows = """
     region     class    segments     metres
     West       (all)           2  77833.592
     West       footway         1  55595.423
@@ -1095,23 +1030,20 @@ test "--only works with --summary" with scenarios {
     (total)    (all)           2  77833.592
     (total)    footway         1  55595.423
     (total)    primary         1  22238.169
-
-    roads: 2
-    roads passed over: 0
-    roads with missing points: 1
-    repeated roads: 2
-    points: 4
-    unused points: 1
-    conflicting lines: 1
-    bytes for road numbers: 32784
-    slots for points: 64
-    bytes for points: 65552
-    bytes per point: 16388.00
-
     """
+  counts = Counts {
+    roads: 2,
+    passed_over: 0,
+    with_missing_points: 1,
+    repeats: 2,
+    points: 4,
+    unused: 1,
+    conflicts: 1,
+  }
+
   with_tool(() => {
     expect run_on_osm(repeats_across_classes, flags: "--summary --only primary,footway")
-      == CommandResult { stdout }
+      == report_of(rows, counts)
   })
 }
 
@@ -1234,28 +1166,17 @@ test "an outline that's commented out after an invisible mark takes no roads" wi
      \u{a0}\u{200b}# East: -1 0, -1 2, 1 2, 1 0
     {one_cell}
     """
-  stdout = """
+  rows = """
     conflict: point 2 stays at 0.0000000 1.0000000, but line 5 has 0.0000000 2.0000000
     region     segments      metres
     West              0       0.000
     East              1  111195.080
     (outside)         0       0.000
     (total)           1  111195.080
-
-    roads: 1
-    roads with missing points: 0
-    repeated roads: 0
-    points: 2
-    unused points: 0
-    conflicting lines: 1
-    bytes for road numbers: 16400
-    slots for points: 64
-    bytes for points: 32784
-    bytes per point: 16392.00
-
     """
+  counts = Counts { roads: 1, points: 2, conflicts: 1 }
   with_tool(() => {
-    expect run_on(points, "\u{a0}# 7 1 9\n7 1 2\n", regions) == CommandResult { stdout }
+    expect run_on(points, "\u{a0}# 7 1 9\n7 1 2\n", regions) == report_of(rows, counts)
   })
 }
 
@@ -1316,27 +1237,16 @@ test "a long coordinate that's just under a half gives no conflict" with scenari
     1 52.51630005 0
     2 52.5263 0
     """
-  stdout = """
+  rows = """
     conflict: point 1 stays at 52.5163000 0.0000000, but line 4 has 52.5163001 0.0000000
     region     segments    metres
     East              0     0.000
     (outside)         1  1111.951
     (total)           1  1111.951
-
-    roads: 1
-    roads with missing points: 0
-    repeated roads: 0
-    points: 2
-    unused points: 0
-    conflicting lines: 1
-    bytes for road numbers: 16400
-    slots for points: 64
-    bytes for points: 32784
-    bytes per point: 16392.00
-
     """
+  counts = Counts { roads: 1, points: 2, conflicts: 1 }
   with_tool(() => {
-    expect run_on(points, "7 1 2\n", one_cell) == CommandResult { stdout }
+    expect run_on(points, "7 1 2\n", one_cell) == report_of(rows, counts)
   })
 }
 
@@ -1346,25 +1256,14 @@ test "a map may have long coordinates, and names that aren't ASCII" with scenari
     <node id="3" lat="0" lon="1.00000004999999999999"/>
     <way id="7" 名="a\u{a0}b"><nd ref="1"/><nd ref="3"/><tag k="highway" v="primary"/></way></osm>
     """
-  stdout = """
+  rows = """
     region     class    segments      metres
     East       (all)           1  111195.080
     East       primary         1  111195.080
     (outside)  (all)           0       0.000
     (total)    (all)           1  111195.080
     (total)    primary         1  111195.080
-
-    roads: 1
-    roads with missing points: 0
-    repeated roads: 0
-    points: 2
-    unused points: 0
-    conflicting lines: 0
-    bytes for road numbers: 16400
-    slots for points: 64
-    bytes for points: 32784
-    bytes per point: 16392.00
-
     """
-  with_tool(() => { expect run_on_osm(map, one_cell) == CommandResult { stdout } })
+  counts = Counts { roads: 1, points: 2 }
+  with_tool(() => { expect run_on_osm(map, one_cell) == report_of(rows, counts) })
 }
