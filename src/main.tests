@@ -46,6 +46,10 @@ fn report_of(rows: Str, counts: Counts) -> CommandResult {
 // Until a table first doubles it has one group, whose array takes a page for each length it's had.
 fn small_table_bytes(entries: Int) -> Int { 16 + 16_384 * entries }
 
+fn unpadded_lines(stdout: Str) -> List<Text> {
+  stdout.lines().map(line => line.words().list().join(" "))
+}
+
 const sample_points = "# number lat lon\r\n1 0 8\r\n\r\n1 0.0 8.00\r\n1 5 5\n2 0 9\n3 0 10\n4 0 11\n5 0 12\n10 1 1\n6 1 1"
 
 const sample_roads = "70 1 2 3 4\n71 1 9 4 5 8 9\n70 1 2 6\n"
@@ -177,6 +181,12 @@ fn model_report(points: [(Number, Degrees)], roads: [(Number, List<Number>)]) ->
   out + counts
 }
 
+// The models leave out the lines about memory, and don't line up their columns.
+fn expect_as_modeled(result: CommandResult, expected: [Text]) {
+  expect result.exit_code == 0 and result.stderr == ""
+  expect unpadded_lines(result.stdout.cut_text("bytes for road numbers").0) == expected
+}
+
 test "the report matches a plain model" (
   points: List<(Number, Degrees)>,
   starts: List<(Number, Number, List<Number>)>,
@@ -186,11 +196,13 @@ test "the report matches a plain model" (
   road_lines = roads.map(((road, numbers)) => "{road} {numbers.map(n => "{n}").join(" ")}")
   with_tool(() => {
     result = run_on(point_lines.join("\n"), road_lines.join("\n"), model_regions)
-    expect result.exit_code == 0 and result.stderr == ""
-    before_memory = result.stdout.cut_text("bytes for road numbers").0
-    expect before_memory.lines().map(line => line.words().list().join(" "))
-      == model_report(points, roads)
+    expect_as_modeled(result, model_report(points, roads))
   })
+}
+
+fn expect_report_or_refusal(result: CommandResult) {
+  expect result.exit_code == if result.stdout.contains("(total)") { 0 } else { 1 }
+  expect result.stderr.is_empty() == (result.exit_code == 0)
 }
 
 test "damaged input is either reported on or refused" (position: u16, new_byte: u8?)
@@ -199,11 +211,7 @@ test "damaged input is either reported on or refused" (position: u16, new_byte: 
   edit file = files[Int(position) % 3]
   index = Int(position) / 3 % file.size
   if new_byte is some(byte) { file[index] = byte } else { file.truncate(index) }
-  with_tool(() => {
-    result = run_on(files[0], files[1], files[2])
-    expect result.exit_code == if result.stdout.contains("(total)") { 0 } else { 1 }
-    expect result.stderr.is_empty() == (result.exit_code == 0)
-  })
+  with_tool(() => expect_report_or_refusal(run_on(files[0], files[1], files[2])))
 }
 
 test "a conflict is found wherever it falls in a batch" with scenarios {
@@ -211,7 +219,7 @@ test "a conflict is found wherever it falls in a batch" with scenarios {
   points = List.filled_by(count, i => "{i} 0 0\n").join("") + "{count - 1} 0 1\n"
   road = "7 " + List.filled_by(count + 1, i => "{i}").join(" ")
   with_tool(() => {
-    output = run_on(points, road).stdout.lines().map(line => line.words().list().join(" "))
+    output = unpadded_lines(run_on(points, road).stdout)
     expect output[0].ends_with("but line {count + 1} has 0.0000000 1.0000000")
     expect output[1] == "missing: road 7 lacks point {count}"
     expect output[3] == "(outside) {count - 1} 0.000"
@@ -839,9 +847,7 @@ test "an OpenStreetMap file's report matches a plain model" (
   )
   with_tool(() => {
     result = run_on_osm("<osm>{elements.join("")}</osm>", model_regions)
-    expect result.exit_code == 0 and result.stderr == ""
-    before_memory = result.stdout.cut_text("bytes for road numbers").0
-    expect before_memory.lines().map(line => line.words().list().join(" ")) == expected
+    expect_as_modeled(result, expected)
   })
 }
 
@@ -879,11 +885,7 @@ test "a damaged OpenStreetMap file is either reported on or refused" (position: 
   var map = copy sample_map.bytes
   index = Int(position) % map.size
   if byte is some(new) { map[index] = new } else { map.remove(index) }
-  with_tool(() => {
-    result = run_on_osm(map)
-    expect result.exit_code == if result.stdout.contains("(total)") { 0 } else { 1 }
-    expect result.stderr.is_empty() == (result.exit_code == 0)
-  })
+  with_tool(() => expect_report_or_refusal(run_on_osm(map)))
 }
 
 const three_classes = """
@@ -1142,9 +1144,7 @@ test "with --only, the report is the full one's listed rows and their sums" (
   with_tool(() => {
     result =
       run_on_osm("<osm>{elements.join("")}</osm>", model_regions, "--only {listed.join(",")}")
-    expect result.exit_code == 0 and result.stderr == ""
-    before_memory = result.stdout.cut_text("bytes for road numbers").0
-    expect before_memory.lines().map(line => line.words().list().join(" ")) == expected
+    expect_as_modeled(result, expected)
   })
 }
 
