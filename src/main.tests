@@ -1,59 +1,10 @@
 // These tests run the real main on a simulated machine.
 import server/scenarios { CommandResult, run_command, write_file }
-
-fn with_tool(scene: fn()) { scenarios.run(main, autostart: false, scene) }
-
-fn run_on(points: [u8], roads: [u8] = "", regions: [u8] = "", flags: Str = "") -> CommandResult {
-  write_file("points", points)
-  write_file("roads", roads)
-  write_file("regions", regions)
-  run_command("points roads regions {flags}")
+import ./scenes/samples {
+  Degrees, one_cell, sample_map, sample_points, sample_regions, sample_roads, three_classes,
+  three_roads, two_cells, two_roads,
 }
-
-// The counts below a report's table.
-data Counts {
-  roads: Int,
-  passed_over: Int? = none,  // Only --only gives this line.
-  with_missing_points: Int = 0,
-  repeats: Int = 0,
-  points: Int,
-  unused: Int = 0,
-  conflicts: Int = 0,
-}
-
-// All that a run on a small map gives. `rows` has its findings and its table.
-fn report_of(rows: Str, counts: Counts) -> CommandResult {
-  passed_over = counts.passed_over.map(count => "\nroads passed over: {count}") else ""
-  point_bytes = small_table_bytes(counts.points)
-  stdout = """
-    {rows}
-
-    roads: {counts.roads}{passed_over}
-    roads with missing points: {counts.with_missing_points}
-    repeated roads: {counts.repeats}
-    points: {counts.points}
-    unused points: {counts.unused}
-    conflicting lines: {counts.conflicts}
-    bytes for road numbers: {small_table_bytes(counts.roads + (counts.passed_over else 0))}
-    slots for points: 64
-    bytes for points: {point_bytes}
-    bytes per point: {(F64(point_bytes) / F64(counts.points)).to_fixed(2)}
-
-    """
-  CommandResult { stdout }
-}
-
-// Until a table first doubles it has one group, whose array takes a page for each length it's had.
-fn small_table_bytes(entries: Int) -> Int { 16 + 16_384 * entries }
-
-fn unpadded_lines(stdout: Str) -> List<Text> {
-  stdout.lines().map(line => line.words().list().join(" "))
-}
-
-const sample_points = "# number lat lon\r\n1 0 8\r\n\r\n1 0.0 8.00\r\n1 5 5\n2 0 9\n3 0 10\n4 0 11\n5 0 12\n10 1 1\n6 1 1"
-
-const sample_roads = "70 1 2 3 4\n71 1 9 4 5 8 9\n70 1 2 6\n"
-const sample_regions = "West: -1 0, -1 10, 1 10, 1 0\nFar Isle: 50 0, 50 1, 51 1\n"
+import ./scenes/tool { Counts, report_of, run_on, run_on_osm, unpadded_lines, with_tool }
 
 test "a whole report, with and without its findings" with scenarios {
   findings = """
@@ -117,7 +68,6 @@ test "a bad line or a missing file stops the run, with no totals" with scenarios
 // There are few numbers, so that they often repeat or are missing. The points lie on the equator,
 // where a segment's length and midpoint can be worked out by hand.
 type Number = Int where -2 <= it <= 9
-type Degrees = Int where -20 <= it <= 20
 
 const model_regions = "A: -1 0, -1 10, 1 10, 1 0\nB: -1 5, -1 15, 1 15, 1 5\n"
 
@@ -329,8 +279,6 @@ test "no two rows have the same name" with scenarios {
 
 // Road 10 is in Fiji, and road 11 in Zimbabwe.
 const southern_points = "1 -18 178\n2 -18.01 178\n3 -18 31\n4 -18.02 31\n"
-const two_roads = "10 1 2\n11 3 4\n"
-const three_roads = "10 1 2\n11 3 4\n12 5 6\n"
 
 fn long_edge_refusal(line_number: Int) -> CommandResult {
   CommandResult {
@@ -511,14 +459,6 @@ test "no region is lost for want of a line end" (
       expect result.exit_code == 0
     }
   })
-}
-
-const two_cells = "West: 0 0, 0 1, 1 1, 1 0\nEast: 0 1, 0 2, 1 2, 1 1\n"
-
-fn run_on_osm(map: [u8], regions: [u8] = two_cells, flags: Str = "") -> CommandResult {
-  write_file("map.osm", map)
-  write_file("regions", regions)
-  run_command("{flags} --osm map.osm regions")
 }
 
 test "each class of road gets its own rows" with scenarios {
@@ -851,15 +791,6 @@ test "an OpenStreetMap file's report matches a plain model" (
   })
 }
 
-const sample_map = """
-  \u{feff}<?xml version="1.0"?><osm><!-- </osm> -->
-  <node id="1" lat="0" lon="0"/><node id="2" lat="0" lon="0"/><osm></osm>
-  <node id="1" lat="0" lon="1"><tag k="\u{20ac}" v="&amp;"/></node>
-  <way id="7"><nd ref="1"/><nd ref="9"/><tag k="highway" v="path"/></way>
-  <relation><member type="node" ref="1"/></relation>
-  </osm>
-  """
-
 test "a map that's cut anywhere gives the faults before the cut, and no totals" with scenarios {
   with_tool(() => {
     expect run_on_osm(sample_map).exit_code == 0
@@ -887,19 +818,6 @@ test "a damaged OpenStreetMap file is either reported on or refused" (position: 
   if byte is some(new) { map[index] = new } else { map.remove(index) }
   with_tool(() => expect_report_or_refusal(run_on_osm(map)))
 }
-
-const three_classes = """
-  <osm>
-   <node id="1" lat="0.5" lon="0.7"/>
-   <node id="2" lat="0.5" lon="0.9"/>
-   <node id="3" lat="0.5" lon="1.2"/>
-   <node id="4" lat="0.6" lon="1.2"/>
-   <way id="10"><nd ref="1"/><nd ref="2"/><nd ref="3"/><tag k="highway" v="primary"/></way>
-   <way id="11"><nd ref="1"/><nd ref="4"/><tag k="highway" v="footway"/></way>
-   <way id="12"><nd ref="3"/><nd ref="4"/><tag k="highway" v="residential"/></way>
-  </osm>
-
-  """
 
 test "--only totals just the listed classes" with scenarios {
   rows = """
@@ -1155,8 +1073,6 @@ test "a map that's refused is refused in the same way with --only" with scenario
     expect result.exit_code == 1 and result == run_on_osm(map)
   })
 }
-
-const one_cell = "East: -1 0, -1 1, 1 1, 1 0\n"
 
 test "an outline that's commented out after an invisible mark takes no roads" with scenarios {
   points = "1 0 0\n\u{feff}# 2 5 5\n\u{200b}\u{a0}\n2 0 1\n2 0 2\n"
