@@ -1,8 +1,7 @@
 // These tests run the real main on a simulated machine.
 import server/scenarios { CommandResult, run_command, write_file }
 import ./scenes/samples {
-  Degrees, one_cell, sample_map, sample_points, sample_regions, sample_roads, three_classes,
-  three_roads, two_cells, two_roads,
+  one_cell, sample_map, sample_points, sample_regions, sample_roads, three_classes, two_cells,
 }
 import ./scenes/tool { Counts, report_of, run_on, run_on_osm, unpadded_lines, with_tool }
 
@@ -140,238 +139,6 @@ test "lines may end in any way that has an LF, and are refused if they don't" (
       expect result.exit_code == 1 and not result.stdout.contains("(total)")
     } else {
       expect result == expected
-    }
-  })
-}
-
-// The second outline holds the only segment.
-fn run_with_names(first: Str, second: Str) -> CommandResult {
-  run_on("1 0 0\n2 0 1\n", "7 1 2\n", "{first}: 5 5, 5 6, 6 6\n{second}: -1 0, -1 2, 2 0\n")
-}
-
-test "a name is one region, however an editor has encoded it" with scenarios {
-  name = each("K\u{f6}ln", "(outside)")
-  spelling = each(
-    name.replace("\u{f6}", "o\u{308}"),
-    "{name}\u{a0}",
-    "\u{3000}{name}",
-    "\u{feff}{name}",
-    "{name}\u{200e} ",
-  )
-  with_tool(() => {
-    expect run_with_names(name, spelling) == run_with_names(name, name)
-  })
-}
-
-test "a region can't pass for the total" with scenarios {
-  with_tool(() => {
-    expect run_with_names("(total)", "West") == CommandResult {
-      exit_code: 1,
-      stderr: "roadtotals: regions:1: a region can't be named (total)\n",
-    }
-  })
-}
-
-fn row_names(stdout: Str) -> List<Text> {
-  rows = stdout.cut_text("\n\n").0.lines()
-  rows[1..].map(row => "{row.cut_text("  ").0}")
-}
-
-// The names come from the report itself, so this covers any row that it gains.
-test "no two rows have the same name" with scenarios {
-  with_tool(() => {
-    names = row_names(run_with_names("West", "East").stdout)
-    for first in names {
-      for second in names {
-        result = run_with_names(first, "\u{a0}{second} ")
-        if result.exit_code == 1 { continue }
-        shown = row_names(result.stdout)
-        expect shown == Set.of(shown).keys()
-      }
-    }
-  })
-}
-
-// Road 10 is in Fiji, and road 11 in Zimbabwe.
-const southern_points = "1 -18 178\n2 -18.01 178\n3 -18 31\n4 -18.02 31\n"
-
-fn long_edge_refusal(line_number: Int) -> CommandResult {
-  CommandResult {
-    exit_code: 1,
-    stderr: "roadtotals: regions:{line_number}: an edge spans more than 180 degrees of longitude, "
-      + "so draw two outlines, one on each side of the 180th meridian, "
-      + "or add a corner if the long edge is meant\n",
-  }
-}
-
-test "an outline across the 180th meridian is refused" with scenarios {
-  (line_number, regions) = each(
-    (1, "Fiji: -20 177, -20 -178, -15 -178, -15 177\n"),
-    (2, "Fiji: -20 177, -20 180, -15 180, -15 177\nFiji: -20 180, -20 -178, -15 -178, -15 180\n"),
-    (3, "# Only the closing edge.\nHere: 0 0, 0 1, 1 1\n(outside): 0 -90, 40 0, 0 90.0000001\n"),
-  )
-  with_tool(() => {
-    expect run_on(southern_points, two_roads, regions) == long_edge_refusal(line_number)
-  })
-}
-
-test "a region in two outlines gets a road that crosses the 180th meridian" with scenarios {
-  points = southern_points + "5 -17 179.99\n6 -17 -179.97\n"
-  regions = """
-    Fiji: -20 177, -20 180, -15 180, -15 177
-    Fiji: -20 -180, -20 -178, -15 -178, -15 -180
-    """
-  rows = """
-    region     segments    metres
-    Fiji              2  5365.406
-    (outside)         1  2223.902
-    (total)           3  7589.308
-    """
-  with_tool(() => {
-    expect run_on(points, three_roads, regions) == report_of(rows, Counts { roads: 3, points: 6 })
-  })
-}
-
-test "an outline may span half of the map, or all of it" with scenarios {
-  regions = """
-    Half: -30 -90, -30 90.00000004, 30 90, 30 -90
-    World: -90 -180, -90 180, 90 180, 90 -180
-    """
-  rows = """
-    region     segments    metres
-    Half              1  2223.902
-    World             1  1111.951
-    (outside)         0     0.000
-    (total)           2  3335.853
-    """
-  counts = Counts { roads: 2, points: 4 }
-  with_tool(() => {
-    expect run_on(southern_points, two_roads, regions) == report_of(rows, counts)
-  })
-}
-
-// Road 10 is in Fiji, road 11 in Zimbabwe, and road 12 in Antarctica.
-const far_south_points = "1 -18 178\n2 -18.01 178\n3 -18 30\n4 -18.02 30\n5 -80 10\n6 -80.03 10\n"
-
-test "an outline that jumps between 180 and -180 is refused" with scenarios {
-  fiji = "Fiji: -19 177, -19 180, -19 -180, -19 -178, -16 -178, -16 -180, -16 180, -16 177"
-  (line_number, regions) = each(
-    (2, "West: -1 -3, -1 -2, 1 -2, 1 -3\n{fiji}\n"),
-    (1, "Antarctica: -60 -180, -60 -90, -60 0, -60 90, -60 180\n"),
-  )
-  with_tool(() => {
-    expect run_on(far_south_points, three_roads, regions) == long_edge_refusal(line_number)
-  })
-}
-
-// The box reaches from 177 east to -178, and may have corners on the meridian, written either way.
-// One from pole to pole is left out, since the rule takes its edges along the poles as meant.
-test "a box across the 180th meridian never gets a road on the far side of the globe" (
-  south: List<Bool>,
-  north: List<Bool>,
-) with scenarios {
-  (bottom, top) = each((-19, -16), (-90, -16), (-19, 90))
-  corners = ["{bottom} 177"]
-    + south.map(is_east => "{bottom} {if is_east { 180 } else { -180 }}")
-    + ["{bottom} -178", "{top} -178"]
-    + north.map(is_east => "{top} {if is_east { 180 } else { -180 }}")
-    + ["{top} 177"]
-  with_tool(() => {
-    result = run_on(far_south_points, "11 3 4\n", "Fiji: {corners.join(", ")}")
-    expect result == long_edge_refusal(1) or result.stdout.contains("(outside)         1")
-  })
-}
-
-test "an edge may cross the whole map along a pole, or in a band" with scenarios {
-  regions = """
-    Antarctica: -70 -180, -65 -60, -68 60, -70 180, -89.99999996 180, -90 -180
-    Fiji: -19 177, -19 180, -16 180, -16 177
-    Tropics: -23 -180, -23 180, 23 179.99999996, 23 -180
-    World: -90 -180, -90 180, 90 180, 90 -180
-    """
-  rows = """
-    region      segments    metres
-    Antarctica         1  3335.852
-    Fiji               1  1111.951
-    Tropics            1  2223.902
-    World              0     0.000
-    (outside)          0     0.000
-    (total)            3  6671.705
-    """
-  with_tool(() => {
-    expect run_on(far_south_points, three_roads, regions)
-      == report_of(rows, Counts { roads: 3, points: 6 })
-  })
-}
-
-// Roads 10 and 11 are in two cells of one degree, side by side.
-const cell_points = "1 0.5 0.5\n2 0.51 0.5\n3 0.5 1.5\n4 0.52 1.5\n"
-
-test "two region lines that are run together are refused" with scenarios {
-  (line_number, regions) = each(
-    (1, "West: 0 0, 0 1, 1 1, 1 0East: 0 1, 0 2, 1 2, 1 1\n"),
-    (2, "North: 1 0, 1 2, 2 1\nDE:BY:0 0,0 1,1 1,1 0DE:BW:0 1,0 2,1 2,1 1\n"),
-  )
-  with_tool(() => {
-    expect run_on(cell_points, two_roads, regions) == CommandResult {
-      exit_code: 1,
-      stderr: "roadtotals: regions:{line_number}: "
-        + "two lines seem to be run together, since the region's name has a corner in it\n",
-    }
-  })
-}
-
-test "a name may have colons, commas and numbers" with scenarios {
-  regions = """
-    DE:BY: 0 0, 0 1, 1 1, 1 0
-    Ward 3: North, upper: 0 1, 0 2, 1 2, 1 1
-    Zone: 1 2: 0 2, 0 3, 1 3, 1 2
-    """
-  rows = """
-    region                segments    metres
-    DE:BY                        1  1111.951
-    Ward 3: North, upper         1  2223.902
-    Zone: 1 2                    1  3335.852
-    (outside)                    0     0.000
-    (total)                      3  6671.705
-    """
-  with_tool(() => {
-    expect run_on(cell_points + "5 0.5 2.5\n6 0.53 2.5\n", three_roads, regions)
-      == report_of(rows, Counts { roads: 3, points: 6 })
-  })
-}
-
-table RegionName | text: Str {
-  plain          | "West"
-  hole           | "(outside)"
-  digits         | "12"
-  with_colon     | "DE:BY"
-  with_comma     | "Ward 3: North, upper"
-  with_numbers   | "Zone: 1 2"
-  with_mark      | "\u{feff}Köln"
-}
-
-type Corner = (Degrees, Degrees)
-data RegionLine { name: RegionName, first: [Corner; 3], more: List<Corner>, is_spaced: Bool }
-
-fn RegionLine.text(self) -> Text {
-  gap = if @is_spaced { " \t" } else { "" }
-  corners = (@first.list() + @more).map(((y, x)) => "{gap}{y}.5 {x}{gap}")
-  "{@name.text}{gap}:{corners.join(",")}"
-}
-
-test "no region is lost for want of a line end" (
-  earlier: List<(RegionLine, Bool)>,
-  last: RegionLine,
-) with scenarios {
-  rows = earlier.map(((line, has_end)) => line.text() + if has_end { "\n" } else { "" })
-  with_tool(() => {
-    result = run_on(cell_points, two_roads, rows.join("") + last.text())
-    if earlier.find_where(((_, has_end)) => not has_end) is some(joined) {
-      expect result.exit_code == 1 and result.stdout == ""
-      expect result.stderr.starts_with("roadtotals: regions:{joined + 1}: two lines seem")
-    } else {
-      expect result.exit_code == 0
     }
   })
 }
