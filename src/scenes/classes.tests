@@ -1,6 +1,8 @@
 // The rows for each class of road, with and without --only.
 import server/scenarios
-import ./samples { sample_map, three_classes }
+import server/scenarios
+import server/scenarios
+import ./samples { foreign_cells, sample_map, three_classes }
 import ./tool { Counts, report_of, run_on_osm, with_tool }
 
 test "each class of road gets its own rows" with scenarios {
@@ -40,6 +42,46 @@ test "each class of road gets its own rows" with scenarios {
     """
   counts = Counts { roads: 3, points: 5 }
   with_tool(() => { expect run_on_osm(map) == report_of(rows, counts) })
+}
+
+test "a region's classes are in byte order, and only those with a segment there" with scenarios {
+  map = """
+    <osm>
+     <node id="1" lat="0.5" lon="0.5"/>
+     <node id="2" lat="0.51" lon="0.5"/>
+     <node id="3" lat="0.5" lon="1.5"/>
+     <node id="4" lat="0.52" lon="1.5"/>
+     <node id="5" lat="0.5" lon="4.5"/>
+     <node id="6" lat="0.53" lon="4.5"/>
+     <way id="10"><nd ref="1"/><nd ref="2"/><tag k="highway" v="path"/></way>
+     <way id="11"><nd ref="2"/><nd ref="1"/><tag k="highway" v="_link"/></way>
+     <way id="12"><nd ref="1"/><nd ref="2"/><tag k="highway" v="Trunk"/></way>
+     <way id="13"><nd ref="3"/><nd ref="4"/><tag k="highway" v="path"/></way>
+     <way id="14"><nd ref="5"/><nd ref="6"/><tag k="highway" v="4wd"/></way>
+     <way id="15"><nd ref="6"/><tag k="highway" v="steps"/></way>
+    </osm>
+
+    """
+  rows = """
+    region          class  segments    metres
+    東京都千代田区  (all)         3  3335.853
+    東京都千代田区  Trunk         1  1111.951
+    東京都千代田区  _link         1  1111.951
+    東京都千代田区  path          1  1111.951
+    Köln            (all)         1  2223.902
+    Köln            path          1  2223.902
+    (outside)       (all)         1  3335.852
+    (outside)       4wd           1  3335.852
+    (total)         (all)         5  8895.607
+    (total)         4wd           1  3335.852
+    (total)         Trunk         1  1111.951
+    (total)         _link         1  1111.951
+    (total)         path          2  3335.853
+    """
+  counts = Counts { roads: 6, points: 6 }
+  with_tool(() => {
+    expect run_on_osm(map, foreign_cells) == report_of(rows, counts)
+  })
 }
 
 test "--only totals just the listed classes" with scenarios {
@@ -114,6 +156,40 @@ test "(other) can be listed" with scenarios {
   counts = Counts { roads: 1, passed_over: 1, points: 3 }
   with_tool(() => {
     expect run_on_osm(map, flags: "--only (other)") == report_of(rows, counts)
+  })
+}
+
+test "a road that's passed over is still reported, and still uses its points" with scenarios {
+  map = """
+    <osm>
+     <node id="1" lat="0.5" lon="0.5"/>
+     <node id="2" lat="0.51" lon="0.5"/>
+     <node id="3" lat="0.5" lon="1.5"/>
+     <node id="4" lat="0.52" lon="1.5"/>
+     <node id="5" lat="0.5" lon="4.5"/>
+     <node id="6" lat="0.53" lon="4.5"/>
+     <way id="10"><nd ref="1"/><nd ref="2"/><nd ref="99"/><tag k="highway" v="footway"/></way>
+     <way id="11"><nd ref="3"/><nd ref="98"/><nd ref="4"/><tag k="highway" v="steps"/></way>
+     <way id="12"><nd ref="1"/><nd ref="2"/><tag k="highway" v="primary"/></way>
+    </osm>
+
+    """
+  rows = """
+    missing: road 10 lacks point 99
+    missing: road 11 lacks point 98
+    unused: point 5
+    unused: point 6
+    region     class    segments    metres
+    West       (all)           1  1111.951
+    West       primary         1  1111.951
+    East       (all)           0     0.000
+    (outside)  (all)           0     0.000
+    (total)    (all)           1  1111.951
+    (total)    primary         1  1111.951
+    """
+  counts = Counts { roads: 1, passed_over: 2, with_missing_points: 2, points: 6, unused: 2 }
+  with_tool(() => {
+    expect run_on_osm(map, flags: "--only primary") == report_of(rows, counts)
   })
 }
 

@@ -1,7 +1,41 @@
 // The faults that a report lists: conflicts, repeats, missing points and unused ones.
 import server/scenarios
-import ./samples { one_cell }
+import server/scenarios
+import ./samples { one_cell, two_cells }
 import ./tool { Counts, report_of, run_on, run_on_osm, unpadded_lines, with_tool }
+
+test "faults are listed as they're met, and then the unused points by number" with scenarios {
+  points = "9223372036854775807 0.5 0.5\r\n10 0.5 0.6\r\n9 0.5 0.7\r\n"
+    + "-9223372036854775808 0.5 1.5\r\n"
+    + "0 0.1 0.1\r\n1 0.11 0.1\r\n2 0.1 1.1\r\n3 0.12 1.1\r\n0 -0.1 0.1\r\n"
+  roads = "7 0 1 99 2 3 98 99\r\n7 9 10 97\r\n8 3\r\n"
+  rows = """
+    conflict: point 0 stays at 0.1000000 0.1000000, but line 9 has -0.1000000 0.1000000
+    missing: road 7 lacks points 99 98
+    repeat: road 7 is on line 1, so line 2 is skipped
+    unused: point -9223372036854775808
+    unused: point 9
+    unused: point 10
+    unused: point 9223372036854775807
+    region     segments    metres
+    West              1  1111.951
+    East              1  2223.902
+    (outside)         0     0.000
+    (total)           2  3335.853
+    """
+  counts = Counts {
+    roads: 2,
+    with_missing_points: 1,
+    repeats: 1,
+    points: 8,
+    unused: 4,
+    conflicts: 1,
+  }
+
+  with_tool(() => {
+    expect run_on(points, roads, two_cells) == report_of(rows, counts)
+  })
+}
 
 test "a conflict is found wherever it falls in a batch" with scenarios {
   count = each(30, 31, 32, 33, 63, 64)

@@ -1,8 +1,8 @@
 // The lines of plain files: bad ones, their ends, and comments.
-import server/scenarios { CommandResult, run_command }
-import ../lines
-import ./samples { one_cell, sample_points, sample_regions, sample_roads }
+import server/scenarios { CommandResult, run_command, write_file }
+import ./samples { one_cell, sample_points, sample_regions, sample_roads, two_cells }
 import ./tool { Counts, report_of, run_on, with_tool }
+import ../lines
 
 test "a bad line or a missing file stops the run, with no totals" with scenarios {
   with_tool(() => {
@@ -20,6 +20,30 @@ test "a bad line or a missing file stops the run, with no totals" with scenarios
       .starts_with("roadtotals: regions:1: expected a name")
     expect run_command("points roads x")
       == CommandResult { exit_code: 2, stderr: "roadtotals: \"x\": no such file or folder\n" }
+  })
+}
+
+test "a missing file of roads stops the run, though the points were read" with scenarios {
+  with_tool(() => {
+    write_file("points", "1 0.5 0.5\n2 0.51 0.5\n")
+    write_file("regions", two_cells)
+    expect run_command("points absent regions")
+      == CommandResult { exit_code: 2, stderr: "roadtotals: \"absent\": no such file or folder\n" }
+  })
+}
+
+test "the faults before a bad line are listed, but no unused points" with scenarios {
+  points = "1 0.5 0.5\n2 0.51 0.5\n1 0.6 0.5\n3 0 0\n"
+  stdout = """
+    conflict: point 1 stays at 0.5000000 0.5000000, but line 3 has 0.6000000 0.5000000
+    missing: road 10 lacks point 99
+    repeat: road 10 is on line 1, so line 2 is skipped
+
+    """
+  stderr = "roadtotals: roads:3: a number has to be a whole one that fits in 64 bits\n"
+  with_tool(() => {
+    expect run_on(points, "10 1 2 99\n10 1 2\n11 1 two\n12 2 98\n", two_cells)
+      == CommandResult { exit_code: 1, stdout, stderr }
   })
 }
 

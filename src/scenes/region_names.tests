@@ -1,6 +1,6 @@
 // A region's name: which spellings are one region, and which names are refused.
 import server/scenarios { CommandResult }
-import ./samples { Degrees, three_roads, two_roads }
+import ./samples { Degrees, foreign_cells, three_roads, two_roads }
 import ./tool { Counts, report_of, run_on, with_tool }
 
 // The second outline holds the only segment.
@@ -53,6 +53,20 @@ test "no two rows have the same name" with scenarios {
 
 // Roads 10 and 11 are in two cells of one degree, side by side.
 const cell_points = "1 0.5 0.5\n2 0.51 0.5\n3 0.5 1.5\n4 0.52 1.5\n"
+
+test "names are lined up by their width on a terminal" with scenarios {
+  rows = """
+    region          segments    metres
+    東京都千代田区         1  1111.951
+    Köln                   2  5559.754
+    (outside)              0     0.000
+    (total)                3  6671.705
+    """
+  with_tool(() => {
+    expect run_on(cell_points + "5 0.5 2.5\n6 0.53 2.5\n", three_roads, foreign_cells)
+      == report_of(rows, Counts { roads: 3, points: 6 })
+  })
+}
 
 test "a name may have colons, commas and numbers" with scenarios {
   regions = """

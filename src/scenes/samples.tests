@@ -39,3 +39,11 @@ pub const three_roads = "10 1 2\n11 3 4\n12 5 6\n"
 // Regions that are one degree wide.
 pub const one_cell = "East: -1 0, -1 1, 1 1, 1 0\n"
 pub const two_cells = "West: 0 0, 0 1, 1 1, 1 0\nEast: 0 1, 0 2, 1 2, 1 1\n"
+
+// Three such regions, with a wide name and two spellings of another.
+pub const foreign_cells = """
+  東京都千代田区: 0 0, 0 1, 1 1, 1 0
+  Ko\u{308}ln: 0 1, 0 2, 1 2, 1 1
+  K\u{f6}ln\u{a0}: 0 2, 0 3, 1 3, 1 2
+
+  """
