@@ -1,7 +1,7 @@
 import bytes
 import io
-import ./lines { BadLine, Problem }
 import ./merge { SortedKeys }
+import ./problems { BadLine, Problem }
 import ./scanner { PieceBytes, Scanner }
 
 // Returns what one more item adds to a list. A value's own memory_size includes a fixed overhead.

@@ -5,8 +5,10 @@
 import cli
 import io
 import system
-import ./lines { BadLine }
+import ./features { Point }
+import ./lines
 import ./osm
+import ./problems { BadLine, Problem }
 import ./scanner { Scanner }
 import ./shapes { Outline }
 import ./regions { Regions }
@@ -74,13 +76,13 @@ fn times_given(option: Str) -> Int {
 }
 
 // Calls `handle` with the number and the bytes of each line that isn't blank or a comment.
-fn each_line(file: cli.File, handle: fn(Int, [u8]) fails lines.Problem | io.Error) {
+fn each_line(file: cli.File, handle: fn(Int, [u8]) fails Problem | io.Error) {
   var line_number = 0
   io.reader(file.path()).each_line(line => {
     line_number += 1
     lines.check_is_one_line(line)
     if not lines.is_blank_or_comment(line) { handle(line_number, line) }
-  }) catch lines.Problem(problem) {
+  }) catch Problem(problem) {
     fail BadLine { file: file.text(), line_number, problem }
   }
 }
@@ -103,11 +105,11 @@ fn read_regions(file: cli.File) -> Regions {
   map
 }
 
-spec fn points_in(batch: [(Int, lines.Point)]) -> [lines.Point] { batch.map(each => each.1) }
+spec fn points_in(batch: [(Int, Point)]) -> [Point] { batch.map(each => each.1) }
 
 fn add_batch(
   edit survey: Survey,
-  batch: [(Int, lines.Point)],
+  batch: [(Int, Point)],
   options: Options,
   print: fn([u8]) fails io.Error,
 ) {
@@ -134,8 +136,8 @@ fn read_plain(
   // In plain files, only a road can name a point.
   claim Survey.mark_used never called
 
-  var batch = List<(Int, lines.Point)>()
-  spec var parsed = List<lines.Point>()
+  var batch = List<(Int, Point)>()
+  spec var parsed = List<Point>()
   each_line(points, (line_number, line) => {
     invariant survey.has_only_points()
     invariant survey.given + points_in(batch) == parsed

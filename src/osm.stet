@@ -1,6 +1,7 @@
 // Reads an OpenStreetMap file: first its nodes, and then its ways and relations.
 import ./earth { Position }
-import ./lines { BadLine, Point, Problem, Road }
+import ./features { Point, Road }
+import ./problems { BadLine, Problem }
 import ./scanner { Scanner }
 import ./xml
 

@@ -1,5 +1,6 @@
 import system { FakeDisk }
 import ./helpers { refused, scanner_of }
+import ./lines
 
 with Fs, Disk, FileInfo, FileControl = FakeDisk.new()
 

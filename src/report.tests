@@ -1,4 +1,5 @@
-import ./lines { Road }
+import ./features { Road }
+import ./lines
 import ./regions { Regions }
 import ./survey { Survey }
 

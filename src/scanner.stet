@@ -1,7 +1,7 @@
 // Steps through a file's text and counts its lines. It holds just one piece of the file at a time,
 // however long the lines are. Asking for a byte that the file doesn't have fails with `cut_short`.
 import io
-import ./lines { BadLine, Problem }
+import ./problems { BadLine, Problem }
 
 const longest_char_bytes = 4
 const controls = ascii_set_where(c => c < ' ' and c is not '\t' | '\n' | '\r')

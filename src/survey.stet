@@ -1,7 +1,7 @@
 // One run's work: it takes all of the points and then the roads, and passes on each fault it finds.
 import ./classes { ClassTotals }
 import ./earth { Position }
-import ./lines { Point, Road }
+import ./features { Point, Road }
 import ./points { Points }
 import ./regions { Regions }
 import ./sparse

@@ -1,6 +1,6 @@
 // Reads XML an element at a time. It keeps only the names of the elements that are open, and the
 // wanted attributes of the latest tag. Text, comments and the rest are checked as they go by.
-import ./lines { BadLine, Problem }
+import ./problems { BadLine, Problem }
 import ./scanner { Scanner }
 
 const spacing = ascii_set(" \t\r\n")

@@ -1,0 +1,7 @@
+// A map's points and roads, as either kind of file gives them to the survey.
+import ./earth { Position }
+
+// Only an OpenStreetMap file has tags and classes.
+pub data Point { number: Int, position: Position, is_tagged: Bool = false }
+
+pub data Road { number: Int, points: List<Int>, class: Text? = none }
