@@ -5,8 +5,8 @@ import math { pi }
 // Angles are whole numbers of ten-millionths of a degree, as in OpenStreetMap's database. That's
 // about a centimetre, and fits in 32 bits.
 const units_per_degree = 10_000_000
-const quarter_turn = 90 * units_per_degree
-const half_turn = 180 * units_per_degree
+pub const quarter_turn = 90 * units_per_degree
+pub const half_turn = 180 * units_per_degree
 const full_turn = 360 * units_per_degree
 
 const mean_radius_mm = 6_371_008_800.0
@@ -39,7 +39,7 @@ pub fn midpoint(a: Position, b: Position) -> Midpoint {
     == twice_gap(2 * a.longitude, 2 * b.longitude)
 
   var twice_longitude = a.longitude + b.longitude
-  if (a.longitude - b.longitude).abs() > half_turn { twice_longitude += full_turn }
+  if crosses_180th_meridian(a, b) { twice_longitude += full_turn }
   if twice_longitude >= full_turn { twice_longitude -= 2 * full_turn }
   Midpoint { twice_latitude: a.latitude + b.latitude, twice_longitude }
 }
@@ -50,12 +50,6 @@ spec fn twice_gap(a: Int, b: Int) -> Int { min((a - b).abs(), 2 * full_turn - (a
 // Whether the short way from one to the other leaves the flat map.
 pub fn crosses_180th_meridian(a: Position, b: Position) -> Bool {
   (a.longitude - b.longitude).abs() > half_turn
-}
-
-pub fn Position.is_on_180th_meridian(self) -> Bool { @longitude.abs() == half_turn }
-
-pub fn are_at_same_pole(a: Position, b: Position) -> Bool {
-  a.latitude == b.latitude and a.latitude.abs() == quarter_turn
 }
 
 // Returns the great-circle distance, by the haversine formula.

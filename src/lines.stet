@@ -2,6 +2,7 @@
 import unicode
 import ./earth { Position }
 import ./features { Point, Road }
+import ./long_edges { has_long_edge }
 import ./problems { Problem }
 import ./shapes { Outline, total_name }
 
@@ -71,24 +72,6 @@ fn is_corner(text: [u8]) -> Bool {
 fn has_corner(label: [u8]) -> Bool {
   (before_last_comma, some(_)) = label.cut_last(',') else return false
   before_last_comma.split(',').any(piece => piece.cut_last(':').1 is some(text) and is_corner(text))
-}
-
-fn has_long_edge(corners: [Position]) -> Bool {
-  claim result == not shapes.fits_flat_map(corners)
-
-  is_band = corners.all(corner => corner.is_on_180th_meridian())
-  if is_band { return false }
-  for i, from in corners {
-    to = corners.get(i + 1) else corners[0]
-    if earth.crosses_180th_meridian(from, to) and not is_top_or_bottom(from, to) { return true }
-  }
-
-  false
-}
-
-// Whether the edge is the flat map's whole top or bottom.
-fn is_top_or_bottom(from: Position, to: Position) -> Bool {
-  earth.are_at_same_pole(from, to) and from.is_on_180th_meridian() and to.is_on_180th_meridian()
 }
 
 // Outlines are grouped by name, so what can't be seen mustn't tell two names apart.
