@@ -4,4 +4,6 @@ import ./earth { Position }
 // Only an OpenStreetMap file has tags and classes.
 pub data Point { number: Int, position: Position, is_tagged: Bool = false }
 
+pub data PointOnLine { line_number: Int, point: Point }
+
 pub data Road { number: Int, points: List<Int>, class: Text? = none }

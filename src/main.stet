@@ -5,7 +5,7 @@
 import cli
 import io
 import system
-import ./features { Point }
+import ./features { Point, PointOnLine }
 import ./lines
 import ./osm
 import ./problems { BadLine, Problem }
@@ -105,11 +105,11 @@ fn read_regions(file: cli.File) -> Regions {
   map
 }
 
-spec fn points_in(batch: [(Int, Point)]) -> [Point] { batch.map(each => each.1) }
+spec fn points_in(batch: [PointOnLine]) -> [Point] { batch.map(each => each.point) }
 
 fn add_batch(
   edit survey: Survey,
-  batch: [(Int, Point)],
+  batch: [PointOnLine],
   options: Options,
   print: fn([u8]) fails io.Error,
 ) {
@@ -136,7 +136,7 @@ fn read_plain(
   // In plain files, only a road can name a point.
   claim Survey.mark_used never called
 
-  var batch = List<(Int, Point)>()
+  var batch = List<PointOnLine>()
   spec var parsed = List<Point>()
   each_line(points, (line_number, line) => {
     invariant survey.has_only_points()
@@ -144,7 +144,7 @@ fn read_plain(
 
     point = lines.parse_point(line)
     spec parsed += [point]
-    batch.push((line_number, point))
+    batch.push(PointOnLine { line_number, point })
     if batch.size == sparse.prefetch_batch {
       add_batch(edit survey, batch, options, print)
       batch.clear()

@@ -1,6 +1,6 @@
 // Reads an OpenStreetMap file: first its nodes, and then its ways and relations.
 import ./earth { Position }
-import ./features { Point, Road }
+import ./features { Point, PointOnLine, Road }
 import ./problems { BadLine, Problem }
 import ./scanner { Scanner }
 import ./xml
@@ -22,15 +22,14 @@ pub fn Reader.open(take scanner: Scanner) -> Reader {
   Reader { markup, place }
 }
 
-// Returns the lines and points of up to `count` more nodes. The points before a fault may have
-// conflicts, so they're returned, and it's left to `next_item` to fail.
-pub fn Reader.next_points(edit self, count: Size) -> List<(Int, Point)>? {
+// Returns the points of up to `count` more nodes. The points before a fault may have conflicts,
+// so they're returned, and it's left to `next_item` to fail.
+pub fn Reader.next_points(edit self, count: Size) -> List<PointOnLine>? {
   if @place is not :node { return none }
-  var batch = List<(Int, Point)>()
+  var batch = List<PointOnLine>()
   while batch.size < count and @place is :node {
     @place = {
-      batch.push((@markup.line_number(), point_of(@markup)))
-      batch[batch.size - 1].1.is_tagged = read_has_tag(edit @markup)
+      read_node(edit @markup, edit batch)
       next_element(edit @markup)
     } catch BadLine(bad) {
       :fault(bad)
@@ -85,6 +84,14 @@ fn next_element(edit markup: xml.Reader) -> Place {
 fn is_skipped(markup: xml.Reader) -> Bool {
   (action, visible) = (markup.attribute("action"), markup.attribute("visible"))
   action is some("delete") or visible is some("false")
+}
+
+// The point goes in the batch before the node's children are read, so that a fault among them
+// doesn't hide its conflict.
+fn read_node(edit markup: xml.Reader, edit batch: List<PointOnLine>) {
+  batch.push(PointOnLine { line_number: markup.line_number(), point: point_of(markup) })
+  edit added = batch[batch.size - 1]
+  added.point.is_tagged = read_has_tag(edit markup)
 }
 
 fn point_of(markup: xml.Reader) -> Point {

@@ -7,7 +7,7 @@ with Fs, Disk, FileInfo, FileControl = FakeDisk.new()
 fn read_map(elements: Str) -> (List<Point>, List<Item>) {
   var reader = Reader.open(scanner_of("<osm>{elements}</osm>"))
   var points = List<Point>(), items = List<Item>()
-  while reader.next_points(2) is some(batch) { points += batch.map(each => each.1) }
+  while reader.next_points(2) is some(batch) { points += batch.map(each => each.point) }
   while reader.next_item() is some(item) { items.push(item) }
   (points, items)
 }

@@ -1,4 +1,4 @@
-import ./features { Road }
+import ./features { PointOnLine, Road }
 import ./lines
 import ./regions { Regions }
 import ./survey { Survey }
@@ -10,7 +10,9 @@ fn summary_of(names: [Text], roads: [(Text, List<Int>)], only: Set<Text>? = none
   })
 
   var survey = Survey.new(Regions.new(outlines), only)
-  survey.add_points(List.filled_by(10, n => (n, lines.parse_point("{n} 0 {n}"))), _ => {})
+  batch =
+    List.filled_by(10, n => PointOnLine { line_number: n, point: lines.parse_point("{n} 0 {n}") })
+  survey.add_points(batch, _ => {})
   for number, (class, points) in roads { _ = survey.add_road(1, Road { number, points, class }) }
   survey.finish(_ => {})
 }

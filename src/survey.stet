@@ -1,7 +1,7 @@
 // One run's work: it takes all of the points and then the roads, and passes on each fault it finds.
 import ./classes { ClassTotals }
 import ./earth { Position }
-import ./features { Point, Road }
+import ./features { Point, PointOnLine, Road }
 import ./points { Points }
 import ./regions { Regions }
 import ./sparse
@@ -169,17 +169,17 @@ pub fn Survey.new(take regions: Regions, take only: Set<Text>? = none) -> Survey
   }
 }
 
-// Each point comes with its line's number. A batch of `sparse.prefetch_batch` is fastest.
-pub fn Survey.add_points<E>(edit self, batch: [(Int, Point)], flag: fn(Finding) fails E) {
+// A batch of `sparse.prefetch_batch` is fastest.
+pub fn Survey.add_points<E>(edit self, batch: [PointOnLine], flag: fn(Finding) fails E) {
   proved require @has_only_points()
   claim @has_only_points()
-  claim if succeeds { @given == old @given + batch.map(line => line.1) }
+  claim if succeeds { @given == old @given + batch.map(each => each.point) }
 
-  @points.prefetch(batch.map(((_, point)) => point.number))
-  for i, (line_number, point) in batch {
-    invariant @has_only_points() and @given == old @given + batch[..i].map(line => line.1)
+  @points.prefetch(batch.map(each => each.point.number))
+  for i, next in batch {
+    invariant @has_only_points() and @given == old @given + batch[..i].map(each => each.point)
 
-    if @add_point(line_number, point) is some(conflict) { flag(conflict) }
+    if @add_point(next.line_number, next.point) is some(conflict) { flag(conflict) }
   }
 }
 
