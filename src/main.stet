@@ -5,6 +5,7 @@
 import cli
 import io
 import system
+import ./command_line { Options, read_options }
 import ./features { Point, PointOnLine }
 import ./lines
 import ./osm
@@ -16,64 +17,6 @@ import ./report
 import ./sparse
 import ./survey { Finding, Summary, Survey }
 import ./totals { Total }
-
-// Adds up the length of mapped roads by region, and reports faults in the map.
-// The files are POINTS ROADS REGIONS, or with --osm, MAP REGIONS.
-// POINTS           lines of NUMBER LATITUDE LONGITUDE
-// ROADS            lines of NUMBER POINT POINT...
-// MAP              OpenStreetMap XML
-// REGIONS          lines of NAME: LATITUDE LONGITUDE, LATITUDE LONGITUDE, ...
-// LIST             classes with commas between them, as in primary,residential,(other)
-data Arguments {
-  files: List<cli.File>,
-  osm: Bool,      // read MAP, and total each class of road
-  only: Text?,    // with --osm, measure just the roads of these classes
-  summary: Bool,  // count the faults, but don't list them
-}
-
-Arguments is cli.Cli {
-  files as "FILE", only as "--only LIST", summary as "-s --summary"
-}
-
-type MapFiles = plain(points: cli.File, roads: cli.File) | osm(cli.File)
-type Options { map: MapFiles, regions: cli.File, only: Set<Text>?, summary: Bool }
-
-fn read_options() -> Options {
-  given = cli.read<Arguments>("roadtotals")
-  only = listed_classes(given)
-  files = given.files
-  count = if given.osm { 2 } else { 3 }
-  if files.size != count {
-    amount: Literal = if files.size < count { "few" } else { "many" }
-    names: Literal = if given.osm { "MAP REGIONS" } else { "POINTS ROADS REGIONS" }
-    fail cli.invalid("roadtotals", "too {amount} arguments for {names}: expected {count}")
-  }
-
-  Options {
-    map: if given.osm { :osm(files[0]) } else { :plain(files[0], files[1]) },
-    regions: files[count - 1],
-    only,
-    summary: given.summary,
-  }
-}
-
-fn listed_classes(given: Arguments) -> Set<Text>? {
-  list = try given.only
-  if times_given("--only") > 1 { fail cli.invalid("roadtotals", "--only was given twice") }
-  if not given.osm { fail cli.invalid("roadtotals", "--only needs --osm") }
-  classes = osm.parse_classes(list) else fail cli.invalid(
-    "roadtotals",
-    "--only needs classes with commas between them, each (other) or made of ASCII letters, digits and underscores",
-  )
-  classes
-}
-
-// cli can't refuse a repeat of just one option, and its help would say that a List can be repeated.
-fn times_given(option: Str) -> Int {
-  args = Env.args()
-  end = args.find_where(arg => arg == "--") else args.size
-  args[..end].count(arg => arg.cut('=').0 == option)
-}
 
 // Calls `handle` with the number and the bytes of each line that isn't blank or a comment.
 fn each_line(file: cli.File, handle: fn(Int, [u8]) fails Problem | io.Error) {
@@ -205,7 +148,7 @@ fn run(options: Options, print: fn([u8]) fails io.Error) -> Summary {
   claim if succeeds { last Survey.finish returned own and identical(own, result) }
 
   // With --osm, no segment lacks a class, so a region's classes add up to its total.
-  claim if succeeds and options.map is :osm(_) {
+  claim if succeeds and options.map_files is :osm(_) {
     every region, row in result.by_region {
       result.by_class.segments_in(region) == row.1.segments
         and result.by_class.mm_in(region) == row.1.mm
@@ -222,7 +165,7 @@ fn run(options: Options, print: fn([u8]) fails io.Error) -> Summary {
   }
 
   var survey = Survey.new(read_regions(options.regions), options.only)
-  match options.map {
+  match options.map_files {
     :plain(points, roads) => read_plain(edit survey, points, roads, options, print)
     :osm(file) => read_osm(edit survey, file, options, print)
   }
@@ -252,7 +195,7 @@ fn main() -> u8 {
   options = read_options() catch e { return cli.report(e) }
   io.with_stdout(print => {
     summary = run(options, print)
-    report.print_summary(summary, options.map is :osm(_), print)
+    report.print_summary(summary, options.map_files is :osm(_), print)
   }) catch e {
     return match e {
       BadLine(bad) => {
