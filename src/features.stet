@@ -6,4 +6,6 @@ pub data Point { number: Int, position: Position, is_tagged: Bool = false }
 
 pub data PointOnLine { line_number: Int, point: Point }
 
+pub spec fn points_in(batch: [PointOnLine]) -> [Point] { batch.map(each => each.point) }
+
 pub data Road { number: Int, points: List<Int>, class: Text? = none }

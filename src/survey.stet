@@ -1,7 +1,7 @@
 // One run's work: it takes all of the points and then the roads, and passes on each fault it finds.
 import ./classes { ClassTotals }
 import ./earth { Position }
-import ./features { Point, PointOnLine, Road }
+import ./features { Point, PointOnLine, Road, points_in }
 import ./points { Points }
 import ./regions { Regions }
 import ./sparse
@@ -173,11 +173,11 @@ pub fn Survey.new(take regions: Regions, take only: Set<Text>? = none) -> Survey
 pub fn Survey.add_points<E>(edit self, batch: [PointOnLine], flag: fn(Finding) fails E) {
   proved require @has_only_points()
   claim @has_only_points()
-  claim if succeeds { @given == old @given + batch.map(each => each.point) }
+  claim if succeeds { @given == old @given + points_in(batch) }
 
   @points.prefetch(batch.map(each => each.point.number))
   for i, next in batch {
-    invariant @has_only_points() and @given == old @given + batch[..i].map(each => each.point)
+    invariant @has_only_points() and @given == old @given + points_in(batch[..i])
 
     if @add_point(next.line_number, next.point) is some(conflict) { flag(conflict) }
   }
