@@ -2,13 +2,10 @@
 import ./totals { Total }
 
 // A region's index, and a class's position in `overall`.
-pub data Cell { region: u32, class: u32 }
+data Cell { region: u32, class: u32 }
 
 // It only has the classes and cells that have a segment, since most regions lack most classes.
-pub type ClassTotals {
-  pub readonly overall: Map<Text, Total>,
-  pub readonly cells: Map<Cell, Total>,
-}
+pub type ClassTotals { pub readonly overall: Map<Text, Total>, cells: Map<Cell, Total> }
   claim every cell, total in @cells { cell.class < @overall.size and total.segments > 0 }
   claim every _, total in @overall { total.segments > 0 }
   // A class's regions add up to its total.
@@ -57,4 +54,24 @@ pub fn ClassTotals.add_segment(edit self, region: Size, class: Text, mm: Size) {
   position = @overall.position_or_insert(class, Total {})
   @overall.value_at(position).add_segment(mm)
   @cells.get_or_insert(Cell { region: u32(region), class: u32(position) }, Total {}).add_segment(mm)
+}
+
+// The cells' positions, by region. It's far smaller than a copy of each region's rows would be.
+pub type ClassesByRegion { totals: read ClassTotals, positions: List<List<u32>> }
+
+pub fn ClassesByRegion.new(totals: ClassTotals, region_count: Size) -> ClassesByRegion {
+  var positions = List.filled_by(region_count, _ => List<u32>())
+  for at in 0..totals.cells.size { positions[totals.cells.key_at(at).region].push(u32(at)) }
+  ClassesByRegion { totals, positions }
+}
+
+// Returns each class that has a segment in the region, in byte order.
+pub fn ClassesByRegion.sorted_in(self, region: Size) -> List<(Text, Total)> {
+  var classes = @positions[region].map(at => @totals.class_and_total_at(at))
+  classes.sort_by(((class, _)) => class[..])
+  classes
+}
+
+fn ClassTotals.class_and_total_at(self, position: Size) -> (Text, Total) {
+  (@overall.key_at(@cells.key_at(position).class), @cells.value_at(position))
 }

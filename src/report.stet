@@ -1,5 +1,6 @@
 // The wording of everything that goes to standard output.
 import unicode
+import ./classes { ClassesByRegion }
 import ./shapes { total_name }
 import ./survey { Finding, Summary }
 import ./totals { Total }
@@ -76,19 +77,14 @@ fn print_class_table<E>(summary: Summary, print: fn([u8]) fails E) {
 
 fn each_class_row<E>(summary: Summary, handle: fn([Text; 4]) fails E) {
   classes = summary.by_class.overall
-  cells = summary.by_class.cells
-  var cells_in = List.filled_by(summary.by_region.size, _ => List<u32>())
-  for at in 0..cells.size { cells_in[cells.key_at(at).region].push(u32(at)) }
+  by_region = ClassesByRegion.new(summary.by_class, summary.by_region.size)
 
   handle(["region", "class", "segments", "metres"])
   for place in 1..=summary.by_region.size {
     region = place % summary.by_region.size  // This puts (outside) last.
     name = shown_name(summary.by_region[region].0)
     handle(class_row(name, all_classes, summary.by_region[region].1))
-    var own =
-      cells_in[region].map(at => (classes.key_at(cells.key_at(at).class), cells.value_at(at)))
-    own.sort_by(((class, _)) => class[..])
-    for (class, total) in own { handle(class_row(name, class, total)) }
+    for (class, total) in by_region.sorted_in(region) { handle(class_row(name, class, total)) }
   }
 
   handle(class_row(total_name, all_classes, summary.overall))
