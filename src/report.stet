@@ -1,6 +1,7 @@
 // The wording of everything that goes to standard output.
-import unicode
 import ./classes { ClassesByRegion }
+import ./columns { Columns }
+import ./regions { outside }
 import ./shapes { total_name }
 import ./survey { Finding, Summary }
 import ./totals { Total }
@@ -25,7 +26,7 @@ pub fn finding_line(finding: Finding) -> Text {
 }
 
 pub fn print_summary<E>(summary: Summary, has_classes: Bool, print: fn([u8]) fails E) {
-  if has_classes { print_class_table(summary, print) } else { print(region_table(summary)) }
+  print_table(summary, has_classes, print)
   print(count_lines(summary))
 }
 
@@ -49,58 +50,45 @@ fn count_lines(summary: Summary) -> Text {
     """
 }
 
-// The row for (outside), which is the first region, goes below the named ones.
-fn region_table(summary: Summary) -> Text {
-  var rows: List<List<Text>> = [["region", "segments", "metres"]]
-  for (name, total) in summary.by_region { rows.push(row(name, total)) }
-  rows[1..].rotate_left(1)
-  rows.push(row(total_name, summary.overall))
-  unicode.format_table(rows, [:left, :right, :right])
+// There can be dozens of rows for each region, so they aren't kept. They're made once to be
+// measured, and again to be printed. Plain files have no classes, so they get just the (all) rows.
+fn print_table<E>(summary: Summary, has_classes: Bool, print: fn([u8]) fails E) {
+  var layout = Columns.new([:left, if has_classes { :left } else { :hidden }, :right, :right])
+  each_row(summary, cells => layout.widen_for(cells))
+  each_row(summary, cells => print(layout.line(cells)))
 }
 
-fn row(name: Str, total: Total) -> List<Text> { [name, "{total.segments}", metres(total)] }
-
-fn metres(total: Total) -> Text { "{total.mm / 1000}.{Int(total.mm % 1000).zero_pad(3)}" }
-
-// This table can have dozens of rows for each region, so each is printed as soon as it's made.
-fn print_class_table<E>(summary: Summary, print: fn([u8]) fails E) {
-  var widths = [0; 4]
-  each_class_row(summary, cells => {
-    for i, cell in cells { widths[i] = max(widths[i], unicode.display_width(cell)) }
-  })
-
-  each_class_row(summary, cells => {
-    print("{unicode.pad_end(cells[0], widths[0])}  {cells[1].pad_end(widths[1])}  ")
-    print("{cells[2].pad_start(widths[2])}  {cells[3].pad_start(widths[3])}\n")
-  })
-}
-
-fn each_class_row<E>(summary: Summary, handle: fn([Text; 4]) fails E) {
-  classes = summary.by_class.overall
-  by_region = ClassesByRegion.new(summary.by_class, summary.by_region.size)
-
+fn each_row<E>(summary: Summary, handle: fn([Text]) fails E) {
   handle(["region", "class", "segments", "metres"])
-  for place in 1..=summary.by_region.size {
-    region = place % summary.by_region.size  // This puts (outside) last.
-    name = shown_name(summary.by_region[region].0)
-    handle(class_row(name, all_classes, summary.by_region[region].1))
-    for (class, total) in by_region.sorted_in(region) { handle(class_row(name, class, total)) }
+
+  classes = ClassesByRegion.new(summary.by_class, summary.by_region.size)
+  for region, (name, total) in summary.by_region {
+    if region != outside { each_row_of(name, total, classes.sorted_in(region), handle) }
   }
 
-  handle(class_row(total_name, all_classes, summary.overall))
-
-  // A listed class has a row here even with no segments, so that a misspelt one stands out.
-  for class in (summary.only?.keys() else classes.keys()).sorted() {
-    handle(class_row(total_name, class, classes.get(class) else Total {}))
-  }
+  (name, total) = summary.by_region[outside]
+  each_row_of(name, total, classes.sorted_in(outside), handle)
+  each_row_of(total_name, summary.overall, overall_classes(summary), handle)
 }
 
-fn class_row(region: Str, class: Str, total: Total) -> [Text; 4] {
+fn each_row_of<E>(region: Str, all: Total, classes: [(Text, Total)], handle: fn([Text]) fails E) {
+  name = columns.safe_cell(region)
+  handle(row(name, all_classes, all))
+  for (class, total) in classes { handle(row(name, class, total)) }
+}
+
+// A listed class has a row here even with no segments, so that a misspelt one stands out.
+fn overall_classes(summary: Summary) -> List<(Text, Total)> {
+  totals = summary.by_class.overall
+  (summary.only?.keys() else totals.keys()).sorted()
+    .map(class => (class, totals.get(class) else Total {}))
+}
+
+fn row(region: Str, class: Str, total: Total) -> [Text; 4] {
   [region, class, "{total.segments}", metres(total)]
 }
 
-// The name as the other table has it, without the characters that could upset a terminal.
-fn shown_name(name: Str) -> Text { unicode.format_table([[name]], []).trim_suffix("\n") }
+fn metres(total: Total) -> Text { "{total.mm / 1000}.{Int(total.mm % 1000).zero_pad(3)}" }
 
 fn bytes_per_point(summary: Summary) -> Text {
   if summary.points == 0 { return "n/a" }

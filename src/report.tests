@@ -17,9 +17,9 @@ fn summary_of(names: [Text], roads: [(Text, List<Int>)], only: Set<Text>? = none
   survey.finish(_ => {})
 }
 
-fn class_table(summary: Summary) -> Text {
+fn table_of(summary: Summary, has_classes: Bool) -> Text {
   var printed = List<u8>()
-  print_class_table(summary, piece => printed.extend(piece))
+  print_table(summary, has_classes, piece => printed.extend(piece))
   printed.utf8_lossy()
 }
 
@@ -32,7 +32,7 @@ test "a region has a row for each class with a segment there, in byte order" {
     ("(other)", [8, 9]),
     ("path", [0, 1]),
   ]
-  expect class_table(summary_of(["West", "East", "Empty"], roads)) == """
+  expect table_of(summary_of(["West", "East", "Empty"], roads), has_classes: true) == """
     region     class    segments      metres
     West       (all)           4  333585.240
     West       Z               1       0.000
@@ -55,7 +55,7 @@ test "a region has a row for each class with a segment there, in byte order" {
 test "every listed class has a row under (total), and elsewhere only if it has a segment" {
   roads: List<(Text, List<Int>)> = [("path", [0, 1]), ("steps", [1, 2]), ("has_no_segment", [1])]
   summary = summary_of(["West"], roads, Set.of<Text>(["path", "has_no_segment", "Z", "(other)"]))
-  expect class_table(summary) == """
+  expect table_of(summary, has_classes: true) == """
     region     class           segments      metres
     West       (all)                  1  111195.080
     West       path                   1  111195.080
@@ -73,6 +73,9 @@ test "every listed class has a row under (total), and elsewhere only if it has a
 test "both tables show and pad a region's name in the same way" {
   name = each("\u{6771}\u{4eac}", "a\u{1b}[2J\tb", "a\u{200e}b\u{202e}c", "\u{1f1eb}\u{1f1ef}")
   summary = summary_of([name, name.repeat(each(2, 5))], [])
-  plain = region_table(summary).lines()[1..].map(line => line.trim_suffix("       0   0.000"))
-  expect class_table(summary).lines()[1..].map(line => line.cut_text("(all)").0) == plain
+  plain = table_of(summary, has_classes: false)
+    .lines()[1..]
+    .map(line => line.trim_suffix("       0   0.000"))
+  expect table_of(summary, has_classes: true).lines()[1..].map(line => line.cut_text("(all)").0)
+    == plain
 }
