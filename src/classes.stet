@@ -27,11 +27,12 @@ spec fn ClassTotals.mm_of_class(self, class: Int) -> Int {
   @cells.entry_list().sum(cell => if cell.key.class == class { cell.value.mm } else { 0 })
 }
 
-pub spec fn ClassTotals.segments_in(self, region: Int) -> Int {
+// These two add up a region's classes.
+pub spec fn ClassTotals.segments_of_region(self, region: Int) -> Int {
   @cells.entry_list().sum(cell => if cell.key.region == region { cell.value.segments } else { 0 })
 }
 
-pub spec fn ClassTotals.mm_in(self, region: Int) -> Int {
+pub spec fn ClassTotals.mm_of_region(self, region: Int) -> Int {
   @cells.entry_list().sum(cell => if cell.key.region == region { cell.value.mm } else { 0 })
 }
 
@@ -47,8 +48,9 @@ pub fn ClassTotals.add_segment(edit self, region: Size, class: Text, mm: Size) {
   }
 
   claim every other: Int {
-    @segments_in(other) == (old self).segments_in(other) + Int(other == region)
-      and @mm_in(other) == (old self).mm_in(other) + (if other == region { mm } else { 0 })
+    @segments_of_region(other) == (old self).segments_of_region(other) + Int(other == region)
+      and @mm_of_region(other)
+        == (old self).mm_of_region(other) + (if other == region { mm } else { 0 })
   }
 
   position = @overall.position_or_insert(class, Total {})

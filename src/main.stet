@@ -29,8 +29,8 @@ fn run(options: Options, print: fn([u8]) fails io.Error) -> Summary {
   // With --osm, no segment lacks a class, so a region's classes add up to its total.
   claim if succeeds and options.map_files is :osm(_) {
     every region, row in result.by_region {
-      result.by_class.segments_in(region) == row.1.segments
-        and result.by_class.mm_in(region) == row.1.mm
+      result.by_class.segments_of_region(region) == row.1.segments
+        and result.by_class.mm_of_region(region) == row.1.mm
     }
   }
 

@@ -49,7 +49,8 @@ pub fn Points.add(edit self, number: Int, position: Position) -> Position? {
 // Makes it faster to add these numbers next.
 pub fn Points.prefetch(self, numbers: [Int]) { @by_number.prefetch_for_add(numbers) }
 
-// Marks a road's points as used, and returns the position of each, or none for one that's missing.
+// Marks the points that a road, another way or a relation names as used. Returns the position of
+// each, or none for one that's missing.
 pub fn Points.visit(edit self, numbers: [Int]) -> List<Position?> {
   claim result == numbers.map(number => (old self).position_of(number))
   claim @has_visited(old self, numbers)

@@ -82,11 +82,11 @@ fn Bands.locate(self, midpoint: Midpoint) -> Size? {
 // Going north, a band grows until it would have over five times the edges that some latitude in it
 // needs, and a few spare. So no outline slows the lookups at other latitudes, and most edges are
 // stored only once.
-fn Bands.sized_for(outlines: [List<Edge>]) -> Bands {
+fn Bands.sized_for(edges_by_outline: [List<Edge>]) -> Bands {
   claim every band in result.strips { band.is_empty() }
 
-  souths = sorted_ends(outlines, edge => edge.south)
-  norths = sorted_ends(outlines, edge => edge.north)
+  souths = sorted_ends(edges_by_outline, edge => edge.south)
+  norths = sorted_ends(edges_by_outline, edge => edge.north)
   var cuts = List<i32>(), begun = 0, ended = 0, ended_before_band = 0, fewest_needed = 0
   while norths.get(ended) is some(north) {
     invariant every cut in cuts {
@@ -108,12 +108,12 @@ fn Bands.sized_for(outlines: [List<Edge>]) -> Bands {
   Bands { strips: List.filled_by(cuts.size + 1, _ => List<Strip>()), cuts }
 }
 
-fn sorted_ends(outlines: [List<Edge>], end_of: fn(Edge) -> i32) -> List<i32> {
+fn sorted_ends(edges_by_outline: [List<Edge>], end_of: fn(Edge) -> i32) -> List<i32> {
   claim result.is_sorted()
 
   var ends = List<i32>()
-  ends.reserve(outlines.sum(edges => edges.size))
-  for edges in outlines {
+  ends.reserve(edges_by_outline.sum(edges => edges.size))
+  for edges in edges_by_outline {
     for edge in edges { ends.push(end_of(edge)) }
   }
 

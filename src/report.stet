@@ -37,7 +37,7 @@ fn count_lines(summary: Summary) -> Text {
   }
 
   text + """
-    roads with missing points: {summary.counts.broken_roads}
+    roads with missing points: {summary.counts.roads_with_missing_points}
     repeated roads: {summary.counts.repeated_roads}
     points: {summary.points}
     unused points: {summary.counts.unused_points}

@@ -5,7 +5,7 @@ import ./features { Point, PointOnLine, Road, points_in }
 import ./points { Points }
 import ./regions { Regions }
 import ./sparse
-import ./totals { Total, Totals, mm_in, segments_in }
+import ./totals { Total, Totals, road_mm_in, road_segments_in }
 
 const road_entry_bytes = 16
 
@@ -19,7 +19,7 @@ pub type Finding =
 pub data Counts {
   roads: Int = 0,
   passed_over_roads: Int = 0,
-  broken_roads: Int = 0,
+  roads_with_missing_points: Int = 0,
   repeated_roads: Int = 0,
   unused_points: Int = 0,
   conflicts: Int = 0,
@@ -117,16 +117,22 @@ spec fn stops_of(given: [Point], road: Road) -> [Position?] {
   road.points.map(number => first_position(given, number))
 }
 
-spec fn is_total(total: Total, map: Regions, region: Int, given: [Point], roads: [Road]) -> Bool {
-  total.segments == roads.sum(road => segments_in(map, region, stops_of(given, road)))
-    and total.mm == roads.sum(road => mm_in(map, region, stops_of(given, road)))
+spec fn is_total(
+  total: Total,
+  regions: Regions,
+  region: Int,
+  given: [Point],
+  roads: [Road],
+) -> Bool {
+  total.segments == roads.sum(road => road_segments_in(regions, region, stops_of(given, road)))
+    and total.mm == roads.sum(road => road_mm_in(regions, region, stops_of(given, road)))
 }
 
 // A listed class's total in this region is that of all the roads which have the class, whatever
 // else is listed. Any other class has nothing.
 spec fn are_classes(
   by_class: ClassTotals,
-  map: Regions,
+  regions: Regions,
   region: Int,
   given: [Point],
   roads: [Road],
@@ -135,7 +141,7 @@ spec fn are_classes(
   every class: Text {
     total = by_class.total_of(region, class)
     if is_listed(class, only) {
-      is_total(total, map, region, given, roads.filter(road => road.class == class))
+      is_total(total, regions, region, given, roads.filter(road => road.class == class))
     } else {
       total == Total {}
     }
@@ -145,7 +151,8 @@ spec fn are_classes(
 // Plain files have no classes to add up.
 spec fn classes_add_up(by_class: ClassTotals, region: Int, total: Total, roads: [Road]) -> Bool {
   roads.any(road => road.class is none)
-    or (by_class.segments_in(region) == total.segments and by_class.mm_in(region) == total.mm)
+    or (by_class.segments_of_region(region) == total.segments
+      and by_class.mm_of_region(region) == total.mm)
 }
 
 // How often a road has two numbers side by side that were both given.
@@ -229,7 +236,8 @@ pub fn Survey.add_road(edit self, line_number: Int, road: Road) -> Finding? {
     and @counts.passed_over_roads
       == old @counts.passed_over_roads + Int(not is_repeat and not is_wanted)
     and @counts.repeated_roads == old @counts.repeated_roads + Int(is_repeat)
-    and @counts.broken_roads == old @counts.broken_roads + Int(result is some(:missing(_, _)))
+    and @counts.roads_with_missing_points
+      == old @counts.roads_with_missing_points + Int(result is some(:missing(_, _)))
     and @counts.conflicts == old @counts.conflicts
     and @counts.unused_points == old @counts.unused_points
 
@@ -249,7 +257,7 @@ pub fn Survey.add_road(edit self, line_number: Int, road: Road) -> Finding? {
   }
 
   if stops.all(stop => stop is not none) { return none }
-  @counts.broken_roads += 1
+  @counts.roads_with_missing_points += 1
   :missing(road.number, missing_points(road, stops))
 }
 

@@ -33,7 +33,7 @@ test "a road that's passed over isn't measured, but still names and lacks points
   var survey = survey_of_primary_roads()
   road = Road { number: 7, points: [1, 2, 99], class: each("primary_link", "Primary", "prim") }
   expect survey.add_road(1, road) == :missing(7, [99])
-  expect survey.counts == Counts { passed_over_roads: 1, broken_roads: 1 }
+  expect survey.counts == Counts { passed_over_roads: 1, roads_with_missing_points: 1 }
   expect survey.totals.overall() == Total {} and survey.totals.by_class.overall.is_empty()
   expect unused_in(survey) == [:unused(3)]
 }

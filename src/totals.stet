@@ -26,8 +26,8 @@ pub fn Totals.add_road(edit self, regions: Regions, stops: [Position?], class: T
   claim @by_region.size == old @by_region.size
   claim every region in 0..@by_region.size {
     @by_region[region].segments
-        == (old @by_region)[region].segments + segments_in(regions, region, stops)
-      and @by_region[region].mm == (old @by_region)[region].mm + mm_in(regions, region, stops)
+        == (old @by_region)[region].segments + road_segments_in(regions, region, stops)
+      and @by_region[region].mm == (old @by_region)[region].mm + road_mm_in(regions, region, stops)
   }
 
   // No segment is dropped or counted twice, and none bridges a gap, wherever the regions are.
@@ -41,9 +41,9 @@ pub fn Totals.add_road(edit self, regions: Regions, stops: [Position?], class: T
   for i in 1..stops.size {
     invariant every region in 0..@by_region.size {
       @by_region[region].segments
-          == (old @by_region)[region].segments + segments_in(regions, region, stops[..i])
+          == (old @by_region)[region].segments + road_segments_in(regions, region, stops[..i])
         and @by_region[region].mm
-          == (old @by_region)[region].mm + mm_in(regions, region, stops[..i])
+          == (old @by_region)[region].mm + road_mm_in(regions, region, stops[..i])
     }
 
     invariant @by_region.sum(total => total.segments)
@@ -71,8 +71,9 @@ pub spec fn Totals.is_gain_in_class(self, before: Totals, class: Text?) -> Bool 
     segments = @by_region[region].segments - before.by_region[region].segments
     mm = @by_region[region].mm - before.by_region[region].mm
     (class is none
-        or (@by_class.segments_in(region) == before.by_class.segments_in(region) + segments
-          and @by_class.mm_in(region) == before.by_class.mm_in(region) + mm))
+        or (@by_class.segments_of_region(region)
+            == before.by_class.segments_of_region(region) + segments
+          and @by_class.mm_of_region(region) == before.by_class.mm_of_region(region) + mm))
       and every name: Text {
         (was, now) = (before.by_class.total_of(region, name), @by_class.total_of(region, name))
         if class == name {
@@ -90,15 +91,17 @@ pub spec fn whole_segments(stops: [Position?]) -> Int {
     + Int(stops[stops.size - 2] is not none and stops[stops.size - 1] is not none)
 }
 
-pub spec fn segments_in(regions: Regions, region: Int, stops: [Position?]) -> Int {
+// These two measure the part of one road that counts toward a region.
+pub spec fn road_segments_in(regions: Regions, region: Int, stops: [Position?]) -> Int {
   if stops.size < 2 { return 0 }
-  segments_in(regions, region, stops[..stops.size - 1])
+  road_segments_in(regions, region, stops[..stops.size - 1])
     + Int(last_segment_in(regions, region, stops) is not none)
 }
 
-pub spec fn mm_in(regions: Regions, region: Int, stops: [Position?]) -> Int {
+pub spec fn road_mm_in(regions: Regions, region: Int, stops: [Position?]) -> Int {
   if stops.size < 2 { return 0 }
-  mm_in(regions, region, stops[..stops.size - 1]) + (last_segment_in(regions, region, stops) else 0)
+  road_mm_in(regions, region, stops[..stops.size - 1])
+    + (last_segment_in(regions, region, stops) else 0)
 }
 
 // The length of the road's last segment, if it has both ends and its midpoint is in this region.

@@ -4,13 +4,13 @@ const degree_mm = 111_195_080
 
 // Returns the totals for (outside), West and East, of a road along the equator.
 fn measure(longitudes: [Int?]) -> List<Total> {
-  map = Regions.new([
+  regions = Regions.new([
     lines.parse_outline("West: -1 0, -1 10, 1 10, 1 0"),
     lines.parse_outline("East: -1 10, -1 20, 1 20, 1 10"),
   ])
-  var totals = Totals.new(map)
+  var totals = Totals.new(regions)
   stops = longitudes.map(stop => stop.map(x => Position { latitude: 0, longitude: x * 10_000_000 }))
-  totals.add_road(map, stops)
+  totals.add_road(regions, stops)
   totals.by_region
 }
 

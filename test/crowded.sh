@@ -1,6 +1,10 @@
 #!/bin/sh
-# Runs the built program on 300,000 numbers that were picked to collide. Ordinary numbers take a
-# fifth of a second, and these would take minutes if they all wanted the same slot.
+# Guards against going back to the table's first hash, which was SplitMix64's finalizer with no seed.
+# These 300,000 numbers all collide under that, and would take minutes.
+#
+# Under the seeded SipHash that the table has now, they're ordinary numbers from all over the 64-bit
+# range. This can't catch another weak hash. That's the job of "keys that crowd one table don't
+# crowd the next", in src/sparse.tests.
 set -eu
 
 # SplitMix64's finalizer, run backward, gives the numbers that it hashes to 0, 1, 2 and so on.
