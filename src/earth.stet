@@ -4,6 +4,7 @@ import math { pi }
 
 // Angles are whole numbers of ten-millionths of a degree, as in OpenStreetMap's database. That's
 // about a centimetre, and fits in 32 bits.
+const decimal_places = 7
 const units_per_degree = 10_000_000
 pub const quarter_turn = 90 * units_per_degree
 pub const half_turn = 180 * units_per_degree
@@ -65,27 +66,35 @@ pub fn distance_mm(a: Position, b: Position) -> Size {
 
 fn radians(angle: Int) -> F64 { F64(angle) * (pi / F64(half_turn)) }
 
-// Reads the digits as far as the eighth place, which alone decides the rounding. Going through a
-// float would round twice.
+// Rounds from the digits, with a half going away from zero. Using a float would round twice.
 fn parse_angle(degrees: [u8]) -> Int? {
   written = try decimal.split(try degrees.utf8())
-  var tenths_of_units = 0, digits_left = written.whole.size + written.exponent + 8
-  for digits in [written.whole, written.fraction] {
-    for digit in digits.bytes.first_items(max(digits_left, 0)) {
-      tenths_of_units = 10 * tenths_of_units + (digit - '0')
-      if tenths_of_units > 10 * full_turn { return none }
-    }
+  tenths = try tenths_of_units(written)
+  units = tenths / 10 + Int(tenths % 10 >= 5)
+  if written.is_negative { -units } else { units }
+}
 
-    digits_left -= digits.size
+// Reads the digits as far as the first place that's dropped, which alone decides the rounding.
+// It ignores the sign, and may give up on an angle that's far off the globe.
+fn tenths_of_units(written: decimal.Written) -> Int? {
+  digits_before_point = written.whole.size + written.exponent
+  wanted = max(digits_before_point + decimal_places + 1, 0)
+  whole = written.whole.bytes.first_items(wanted)
+  fraction = written.fraction.bytes.first_items(wanted - whole.size)
+
+  var number = 0
+  for digits in [whole, fraction] {
+    for digit in digits {
+      number = 10 * number + (digit - '0')
+      if number > 10 * full_turn { return none }
+    }
   }
 
-  // Any places that weren't written are zeros.
-  tenths_of_units = try decimal.from_digits(tenths_of_units, max(digits_left, 0), 0)
-  units = tenths_of_units / 10 + Int(tenths_of_units % 10 >= 5)
-  if written.is_negative { -units } else { units }
+  unwritten_zeros = wanted - whole.size - fraction.size
+  decimal.from_digits(number, unwritten_zeros, 0)
 }
 
 fn angle_text(angle: Longitude) -> Text {
   sign = if angle < 0 { "-" } else { "" }
-  "{sign}{angle.abs() / units_per_degree}.{(angle.abs() % units_per_degree).zero_pad(7)}"
+  "{sign}{angle.abs() / units_per_degree}.{(angle.abs() % units_per_degree).zero_pad(decimal_places)}"
 }
