@@ -5,10 +5,8 @@ import ./scanner { Scanner }
 
 const spacing = ascii_set(" \t\r\n")
 
-const not_in_names = ascii_set_where(c => {
-  not (c.is_letter() or c.is_digit() or c is '_' | ':' | '-' | '.')
-})
-
+const bad_name_starts = ascii_set_where(c => not may_start_name(Char(c)))
+const name_stops = ascii_set_where(c => not may_be_in_name(Char(c)))
 const text_stops = ascii_set("<&]")
 const value_stops = ascii_set("<&\"'")
 const last_code_point = 0x10ffff
@@ -162,13 +160,14 @@ fn Attributes.read_one(edit self, edit scanner: Scanner, is_wanted: fn([u8], Att
   read_value(edit scanner, _ => {})
 }
 
-// Adds the name to `names`.
+// Adds the name to `names`. Nearly every name is ASCII, and for speed that's checked without
+// decoding it, by two sets that are made from XML's rules. The sets let any other byte through, so
+// a piece that has one is then decoded, and checked against the same rules.
 fn read_name(edit scanner: Scanner, edit names: List<u8>) {
-  first = scanner.peek()
-  if not_in_names.has(first) or first is '0'..='9' | '-' | '.' { fail scanner.refusal(:bad_markup) }
+  if bad_name_starts.has(scanner.peek()) { fail scanner.refusal(:bad_markup) }
   start = names.size
-  scanner.read_until(not_in_names, piece => {
-    if not piece.is_ascii() { check_name(piece, is_start: names.size == start) }
+  scanner.read_until(name_stops, piece => {
+    if not piece.is_ascii() { check_decoded_name(piece, is_start: names.size == start) }
     names.extend(piece)
   }) catch Problem(problem) {
     fail scanner.refusal(problem)
@@ -176,7 +175,7 @@ fn read_name(edit scanner: Scanner, edit names: List<u8>) {
 }
 
 // The scanner's pieces never cut a character in two.
-fn check_name(piece: [u8], is_start: Bool) {
+fn check_decoded_name(piece: [u8], is_start: Bool) {
   var at = 0
   while piece.decode_char(at) is some((char, size)) {
     is_allowed = if is_start and at == 0 { may_start_name(char) } else { may_be_in_name(char) }
