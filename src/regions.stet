@@ -11,7 +11,11 @@ part proofs/regions
 // The region for midpoints that are in no outline.
 pub const outside = 0
 
-// Trying this many edges costs little, and a band for fewer would mostly be overhead.
+// A band may have this many edges for each that a lookup in it needs. Fewer would make more bands,
+// and so more copies of each tall edge.
+const max_edges_per_needed = 5
+
+// Trying this many more costs little, and a band for fewer would mostly be overhead.
 const spare_edges = 16
 
 // An edge from its southern end to its northern one. It includes the first, but not the second.
@@ -79,46 +83,66 @@ fn Bands.locate(self, midpoint: Midpoint) -> Size? {
   band.first_where(strip => strip.holds(midpoint))?.region
 }
 
-// Going north, a band grows until it would have over five times the edges that some latitude in it
-// needs, and a few spare. So no outline slows the lookups at other latitudes, and most edges are
-// stored only once.
+// Going north, a band grows until it would be too full, and then a new one begins. So no outline
+// slows the lookups at other latitudes, and most edges are stored only once.
 fn Bands.sized_for(edges_by_outline: [List<Edge>]) -> Bands {
   claim every band in result.strips { band.is_empty() }
 
-  souths = sorted_ends(edges_by_outline, edge => edge.south)
-  norths = sorted_ends(edges_by_outline, edge => edge.north)
-  var cuts = List<i32>(), begun = 0, ended = 0, ended_before_band = 0, fewest_needed = 0
-  while norths.get(ended) is some(north) {
+  var souths = Ends.new(edges_by_outline, edge => edge.south)
+  var norths = Ends.new(edges_by_outline, edge => edge.north)
+  var cuts = List<i32>(), band = GrowingBand { edges: 0, fewest_needed: 0 }
+  while norths.peek() is some(north) {
     invariant every cut in cuts {
-      (begun >= souths.size or cut <= souths[begun])
-        and (ended >= norths.size or cut <= norths[ended])
+      souths.have_none_left_below(cut) and norths.have_none_left_below(cut)
     }
 
-    latitude = min(souths.get(begun) else north, north)
-    while souths.get(begun) == latitude { begun += 1 }
-    while norths.get(ended) == latitude { ended += 1 }
-    needed = begun - ended
-    fewest_needed = min(fewest_needed, needed)
-    if begun - ended_before_band > 5 * fewest_needed + spare_edges {
+    latitude = min(souths.peek() else north, north)
+    band.edges += souths.pass(latitude)
+    _ = norths.pass(latitude)
+
+    // A lookup here needs the edges that have begun, and haven't ended.
+    needed = souths.passed - norths.passed
+    band.fewest_needed = min(band.fewest_needed, needed)
+    if band.is_too_full() {
       cuts.push(latitude)
-      (ended_before_band, fewest_needed) = (ended, needed)
+      band = GrowingBand { edges: needed, fewest_needed: needed }
     }
   }
 
   Bands { strips: List.filled_by(cuts.size + 1, _ => List<Strip>()), cuts }
 }
 
-fn sorted_ends(edges_by_outline: [List<Edge>], end_of: fn(Edge) -> i32) -> List<i32> {
-  claim result.is_sorted()
+// How many edges reach into a band so far, and the fewest that any latitude in it needs.
+type GrowingBand { edges: Int, fewest_needed: Int }
 
-  var ends = List<i32>()
-  ends.reserve(edges_by_outline.sum(edges => edges.size))
+fn GrowingBand.is_too_full(self) -> Bool {
+  @edges > max_edges_per_needed * @fewest_needed + spare_edges
+}
+
+// The latitude of one end of every edge, and how many of those have been passed, going north.
+type Ends { latitudes: List<i32>, passed: Size }
+  claim @latitudes.is_sorted()
+
+fn Ends.new(edges_by_outline: [List<Edge>], end_of: fn(Edge) -> i32) -> Ends {
+  var latitudes = List<i32>()
+  latitudes.reserve(edges_by_outline.sum(edges => edges.size))
   for edges in edges_by_outline {
-    for edge in edges { ends.push(end_of(edge)) }
+    for edge in edges { latitudes.push(end_of(edge)) }
   }
 
-  ends.sort()
-  ends
+  latitudes.sort()
+  Ends { latitudes, passed: 0 }
+}
+
+fn Ends.peek(self) -> i32? { @latitudes.get(@passed) }
+
+// Passes the next ends if they're at this latitude, and returns how many were.
+fn Ends.pass(edit self, latitude: i32) -> Int {
+  claim not (old self).have_none_left_below(latitude) or @have_none_left_below(latitude)
+
+  before = @passed
+  while @peek() == latitude { @passed += 1 }
+  @passed - before
 }
 
 fn Bands.add(edit self, region: Size, edges: [Edge]) {

@@ -18,6 +18,10 @@ spec fn Bands.edges_in(self, band: Int, edges: [Edge]) -> [Edge] {
   edges.filter(edge => @band_at(edge.south) <= band <= @band_at(edge.north - 1))
 }
 
+spec fn Ends.have_none_left_below(self, latitude: Int) -> Bool {
+  @passed >= @latitudes.size or latitude <= @latitudes[@passed]
+}
+
 spec fn Strip.is_beside(self, midpoint: Midpoint) -> Bool {
   2 * @west <= midpoint.twice_longitude < 2 * @east
 }
