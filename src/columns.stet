@@ -1,6 +1,8 @@
 // Lays out a table as `unicode.format_table` does, but a row at a time, so that it's never held
-// whole. Give every row to `widen_for`, and then each one again to `line`.
+// whole. Give the widest cells to `widen_for`, and then each row to `line`.
 import unicode
+
+const gap = "  "
 
 pub type Placing = left | right | hidden
 
@@ -11,29 +13,36 @@ pub fn Columns.new(placings: [Placing]) -> Columns {
   Columns { each: placings.map(placing => Column { placing }) }
 }
 
-pub fn Columns.widen_for(edit self, row: [Text]) {
-  for i, cell in row {
-    @each[i].width = max(@each[i].width, unicode.display_width(cell))
-  }
+// The row may leave out its last cells.
+pub fn Columns.widen_for(edit self, row: [Str]) {
+  for i, cell in row { @each[i].width = max(@each[i].width, width_of(cell)) }
 }
 
-pub fn Columns.line(self, row: [Text]) -> Text {
-  var line = ""
+pub fn Columns.line(self, row: [Str]) -> List<u8> {
+  var line = List<u8>()
+  line.reserve(@each.sum(column => column.width + gap.size))
   for i, column in @each {
-    gap = if i == 0 { "" } else { "  " }
-    match column.placing {
-      :left => line.add("{gap}{unicode.pad_end(row[i], column.width)}")
-      :right => line.add("{gap}{unicode.pad_start(row[i], column.width)}")
-      :hidden => {}
-    }
+    if column.placing is :hidden { continue }
+    if i > 0 { line.extend(gap) }
+    padding = column.width - width_of(row[i])
+    if column.placing is :right { line.grow_by(padding, ' ') }
+    line.extend(row[i])
+    if column.placing is :left { line.grow_by(padding, ' ') }
   }
 
-  line + "\n"
+  line.push('\n')
+  line
+}
+
+// A cell has no control characters, so one that's ASCII takes a column for each byte.
+fn width_of(cell: Str) -> Int {
+  if cell.is_ascii() { cell.size } else { unicode.display_width(cell) }
 }
 
 // Makes a cell of text from a file, which could otherwise upset the table or a terminal. The marks
 // that are common in Hebrew and Arabic are dropped, and any other unsafe character is replaced.
 pub fn safe_cell(text: Str) -> Text {
+  if text.bytes.all(byte => byte is ' '..='~') { return text }
   var cell = ""
   for char in text.chars {
     if char is '\u{61c}' | '\u{200e}' | '\u{200f}' { continue }

@@ -1,13 +1,13 @@
-fn laid_out(rows: [List<Text>], placings: [Placing]) -> Text {
+fn laid_out(rows: [[Text; 3]], placings: [Placing]) -> Text {
   var columns = Columns.new(placings)
-  for row in rows { columns.widen_for(row) }
-  rows.map(row => columns.line(row)).join("")
+  for [a, b, c] in rows { columns.widen_for([a, b, c]) }
+  rows.flat_map(([a, b, c]) => columns.line([a, b, c])).utf8_lossy()
 }
 
 test "the lines are those of unicode.format_table, without the hidden column" (
   drawn: List<(Text, Text, Int)>,
 ) {
-  rows: List<List<Text>> =
+  rows: List<[Text; 3]> =
     drawn.map(((name, hidden, number)) => [safe_cell(name), hidden, "{number}"])
   shown: List<List<Text>> = drawn.map(((name, _, number)) => [name, "{number}"])
   expect laid_out(rows, [:left, :hidden, :right]) == unicode.format_table(shown, [:left, :right])

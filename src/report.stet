@@ -6,6 +6,7 @@ import ./shapes { total_name }
 import ./survey { Finding, Summary }
 import ./totals { Total }
 
+const headings: [Str; 4] = ["region", "class", "segments", "metres"]
 const all_classes = "(all)"
 
 pub fn finding_line(finding: Finding) -> Text {
@@ -53,39 +54,50 @@ fn count_lines(summary: Summary) -> Text {
 // There can be dozens of rows for each region, so they aren't kept. They're made once to be
 // measured, and again to be printed. Plain files have no classes, so they get just the (all) rows.
 fn print_table<E>(summary: Summary, has_classes: Bool, print: fn([u8]) fails E) {
+  classes = ClassesByRegion.new(summary.by_class, summary.by_region.size)
   var layout = Columns.new([:left, if has_classes { :left } else { :hidden }, :right, :right])
-  each_row(summary, cells => layout.widen_for(cells))
-  each_row(summary, cells => print(layout.line(cells)))
+  layout.widen_for(headings)
+  each_row(summary, classes, (region, class, _) => layout.widen_for([region, class]))
+
+  // No figure is wider than the sum of them all.
+  layout.widen_for(["", "", "{summary.overall.segments}", metres(summary.overall)])
+
+  print(layout.line(headings))
+  each_row(summary, classes, (region, class, total) => {
+    print(layout.line([region, class, "{total.segments}", metres(total)]))
+  })
 }
 
-fn each_row<E>(summary: Summary, handle: fn([Text]) fails E) {
-  handle(["region", "class", "segments", "metres"])
-
-  classes = ClassesByRegion.new(summary.by_class, summary.by_region.size)
-  for region, (name, total) in summary.by_region {
-    if region != outside { each_row_of(name, total, classes.sorted_in(region), handle) }
+// Calls `handle` with each row's region, class and total, in the table's order.
+fn each_row<E>(summary: Summary, classes: ClassesByRegion, handle: fn(Str, Str, Total) fails E) {
+  for region in 0..summary.by_region.size {
+    if region != outside { each_region_row(summary, classes, region, handle) }
   }
 
-  (name, total) = summary.by_region[outside]
-  each_row_of(name, total, classes.sorted_in(outside), handle)
-  each_row_of(total_name, summary.overall, overall_classes(summary), handle)
+  each_region_row(summary, classes, outside, handle)
+  each_total_row(summary, handle)
 }
 
-fn each_row_of<E>(region: Str, all: Total, classes: [(Text, Total)], handle: fn([Text]) fails E) {
-  name = columns.safe_cell(region)
-  handle(row(name, all_classes, all))
-  for (class, total) in classes { handle(row(name, class, total)) }
+fn each_region_row<E>(
+  summary: Summary,
+  classes: ClassesByRegion,
+  region: Size,
+  handle: fn(Str, Str, Total) fails E,
+) {
+  (given_name, all) = summary.by_region[region]
+  name = columns.safe_cell(given_name)
+  handle(name, all_classes, all)
+  for (class, total) in classes.sorted_in(region) { handle(name, class, total) }
 }
 
-// A listed class has a row here even with no segments, so that a misspelt one stands out.
-fn overall_classes(summary: Summary) -> List<(Text, Total)> {
-  totals = summary.by_class.overall
-  (summary.only?.keys() else totals.keys()).sorted()
-    .map(class => (class, totals.get(class) else Total {}))
-}
+fn each_total_row<E>(summary: Summary, handle: fn(Str, Str, Total) fails E) {
+  handle(total_name, all_classes, summary.overall)
 
-fn row(region: Str, class: Str, total: Total) -> [Text; 4] {
-  [region, class, "{total.segments}", metres(total)]
+  // A listed class has a row here even with no segments, so that a misspelt one stands out.
+  classes = summary.by_class.overall
+  for class in (summary.only?.keys() else classes.keys()).sorted() {
+    handle(total_name, class, classes.get(class) else Total {})
+  }
 }
 
 fn metres(total: Total) -> Text { "{total.mm / 1000}.{Int(total.mm % 1000).zero_pad(3)}" }
