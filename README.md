@@ -1,200 +1,164 @@
 # roadtotals
-Rebuilds mapped roads from numbered points, and adds up their length by region. It also reports roads with missing points, unused points and conflicting coordinates. It reads plain files or OpenStreetMap XML. A large map takes about 17 bytes of memory a point.
+This command adds up the length of a map's roads, region by region, and lists the faults that it finds in the map. It's meant for a small server, so a large map takes only about 17 bytes of memory for each point. It reads plain text files or OpenStreetMap XML.
 
-    stet build
-    tmp/main example/points.txt example/roads.txt example/regions.txt
+## A first run
+Build the program, and run it on the sample files of points, roads and regions:
 
-    conflict: point 2 stays at 52.5170000 13.3889000, but line 8 has 52.6170000 13.3889000
-    missing: road 101 lacks point 99
-    unused: point 6
-    region     segments    metres
-    West End          2  1515.679
-    Old Town          1   686.662
-    (outside)         1  1073.184
-    (total)           4  3275.525
+```sh
+stet build
+tmp/main example/points.txt example/roads.txt example/regions.txt
+```
 
-    roads: 2
-    roads with missing points: 1
-    repeated roads: 0
-    points: 6
-    unused points: 1
-    conflicting lines: 1
-    bytes for road numbers: 32784
-    slots for points: 64
-    bytes for points: 98320
-    bytes per point: 16386.67
+The run prints this:
 
-`--summary` leaves out the lines above the table. The hash table takes memory 16 KB at a time, so the bytes per point say little about a map as small as this one.
+```text
+conflict: point 2 stays at 52.5170000 13.3889000, but line 8 has 52.6170000 13.3889000
+missing: road 101 lacks point 99
+unused: point 6
+region     segments    metres
+West End          2  1515.679
+Old Town          1   686.662
+(outside)         1  1073.184
+(total)           4  3275.525
 
-Lengths are great circles on a sphere of radius 6,371.0088 km, so they can differ from a survey's by up to about 0.6%. They take no account of hills.
+roads: 2
+roads with missing points: 1
+repeated roads: 0
+points: 6
+unused points: 1
+conflicting lines: 1
+bytes for road numbers: 32784
+slots for points: 64
+bytes for points: 98320
+bytes per point: 16386.67
+```
 
-## Input
-| File | Each line |
-|-|-|
-| Points | `NUMBER LATITUDE LONGITUDE`, in degrees |
-| Roads | `NUMBER POINT POINT...` |
-| Regions | `NAME: LATITUDE LONGITUDE, LATITUDE LONGITUDE, ...`, an outline of three or more corners |
+The faults come first, and `--summary` leaves them out.
+- A **conflict** is a point that's given again with other coordinates. The first ones are kept.
+- A **missing** point is one that a road names but the map lacks. The rest of the road is still measured.
+- A **repeat** is a road whose number came before. It's skipped.
+- An **unused** point is one that no road names.
 
-A number is any signed 64-bit integer, and points and roads may come in any order. Blank lines and lines that begin with `#` are skipped. Spaces and invisible marks, such as a no-break space or a byte order mark, don't count before the `#`, and a line with only those is blank. Lines end in LF or CR LF, and a file that parts them by CR alone is refused. Each file is read once, so it can be a pipe.
+Next is the table. A segment is the stretch between two neighboring points of a road, and all of it counts toward the region that holds its midpoint, or else toward `(outside)`.
 
-A region's name is everything before its line's last colon. If, within that name, the text between any colon and the next comma is a valid corner, the line is refused as two lines that are run together. Names such as `DE:BY`, `Ward 3: North, upper` and `Zone: 1 2` are valid.
+The last lines give counts, and the memory that the hash tables took. They take it 16 KB at a time, so the bytes per point say little about a map as small as this one.
+
+The exit code is 0 if the report is complete, even if it lists faults. It's 1 if a line can't be understood, and 2 for a bad option, a file that can't be read or output that can't be written.
+
+## Your own files
+| File | Each line has | For example |
+|-|-|-|
+| Points | a number, and a latitude and longitude in degrees | `1 52.5163 13.3777` |
+| Roads | a number, and the numbers of the road's points | `100 1 2 3 4` |
+| Regions | a name, a colon, and an outline of three or more corners | `Park: 52.5 13.3, 52.5 13.4, 52.6 13.4` |
+
+A number is any signed 64-bit integer, and points and roads may come in any order. Blank lines and lines that begin with `#` are skipped. Each file is read once, so it can be a pipe.
 
 Outlines with the same name are one region, and where outlines overlap the first wins. To cut a hole, put an outline named `(outside)` first. None may be named `(total)`.
 
-Edges are straight on a flat map from -180 to 180. An outline is refused if any edge, including the one from the last corner back to the first, joins longitudes that differ by more than 180 degrees, once they're rounded to seven places. So draw a region that crosses the 180th meridian as two outlines, one on each side, and add a corner to an edge that's meant to be so long. An edge from -180 to 180, or back, runs across the whole map, and is accepted in just two cases, also judged after rounding:
+Edges are straight on a flat map from -180 to 180, and one that spans more than 180 degrees of longitude is refused. So draw a region that crosses the 180th meridian as two outlines, or add a corner to an edge that's meant to be so long. An edge may run from -180 to 180 in just two cases:
 - Both of its ends are at the same pole. So close a ring around Antarctica with the corners `-90 180, -90 -180`.
-- Every corner of its outline has longitude -180 or 180, as in a band or a box around the world.
-
-The exit code is 0 if the report is complete, even if it lists faults. A line that can't be understood stops the run with 1, and a bad option, a file that can't be read or output that can't be written with 2. If the output's reader leaves early, as `head` does, the run ends quietly with 141.
+- Every corner of its outline has longitude -180 or 180, as in a box around the world.
 
 ## OpenStreetMap files
-`--osm MAP REGIONS` reads the points and roads from OpenStreetMap XML, and totals each class of road. It takes `--summary` too, and the rules above apply, except as below. This is example/map.osm:
+With `--osm`, the points and roads come from one XML file, and each class of road gets its own rows:
 
-    <?xml version="1.0" encoding="UTF-8"?>
-    <osm version="0.6">
-      <node id="1" lat="52.5163" lon="13.3777"/>
-      <node id="2" lat="52.5170" lon="13.3889"/>
-      <node id="3" lat="52.5176" lon="13.3990"/>
-      <node id="4" lat="52.5096" lon="13.3760"/>
-      <node id="5" lat="52.5219" lon="13.4132"><tag k="amenity" v="bench"/></node>
-      <node id="6" lat="52.5076" lon="13.3904"/>
-      <way id="100"><nd ref="1"/><nd ref="2"/><nd ref="3"/><tag k="highway" v="primary"/></way>
-      <way id="101"><nd ref="1"/><nd ref="4"/><nd ref="99"/><tag k="highway" v="footway"/></way>
-    </osm>
+```sh
+tmp/main --osm example/map.osm example/regions.txt
+```
 
-`tmp/main --osm example/map.osm example/regions.txt` prints this, and then the usual lines below the table:
+The report begins like this:
 
-    missing: road 101 lacks point 99
-    unused: point 6
-    region     class    segments    metres
-    West End   (all)           2  1515.679
-    West End   footway         1   753.837
-    West End   primary         1   761.842
-    Old Town   (all)           1   686.662
-    Old Town   primary         1   686.662
-    (outside)  (all)           0     0.000
-    (total)    (all)           3  2202.341
-    (total)    footway         1   753.837
-    (total)    primary         2  1448.504
+```text
+missing: road 101 lacks point 99
+unused: point 6
+region     class    segments    metres
+West End   (all)           2  1515.679
+West End   footway         1   753.837
+West End   primary         1   761.842
+Old Town   (all)           1   686.662
+Old Town   primary         1   686.662
+(outside)  (all)           0     0.000
+(total)    (all)           3  2202.341
+(total)    footway         1   753.837
+(total)    primary         2  1448.504
+```
 
-**The file.** MAP is UTF-8 XML with the root `osm`. It's read once, so it can be a pipe, as in `bzcat map.osm.bz2 | tmp/main --osm /dev/stdin regions.txt`. It may have a byte order mark, a declaration, comments, either kind of quote, character references, attributes in any order, and any spacing, even with the whole map on one line. Unknown attributes are ignored, and so are unknown elements, with all that they hold. A node, way or relation with `action="delete"` or `visible="false"` is skipped whole. An element's line is that of its opening `<`, counting line feeds.
+A road is a way that has a `highway` tag, unless it also has `area=yes`. Its class is that tag's value, or `(other)` if the value is empty or has anything but ASCII letters, digits and underscores. A point isn't called unused if it has a tag, or if any way or relation names it.
 
-**Points and roads.** A `node` is a point, with `id`, `lat` and `lon`. A `way` has an `id`, and names points by the `ref` of each `nd`. It's a road if it has a `tag` with `k="highway"`, unless it has one with `k="area" v="yes"`. Tags may come anywhere in the way, and if a key repeats, the first counts. Other ways are never measured, counted, or reported as repeated or lacking points.
+A map is refused if it's cut short, if Overpass has added a `remark` to say that it gave up, if a node comes after a way or a relation, or if its XML is broken.
 
-**Unused points.** A point is unused exactly when none of its `node` elements has a tag, no way names it, and no relation has it as a `member` with `type="node"`. A road that's skipped as a repeat names nothing.
+To total just some classes, list them after `--only`:
 
-**Classes.** A road's class is its highway tag's `v`. If that's empty, or has anything but ASCII letters, digits and underscores, the class is `(other)`. Each region, then `(outside)` and `(total)`, gets a row `(all)`, and then a row for each class that has a segment there, in byte order.
+```sh
+tmp/main --osm --only primary,residential example/map.osm example/regions.txt
+```
 
-**Refusals.** These stop the run with exit code 1, the file and the line. The conflicts, repeats and missing points before the refusal have been listed, but no unused points or totals.
-- A file that ends before its root closes, as a broken download does, is "cut short", at its last line.
-- A `remark` directly under the root, which Overpass adds when it gives up part way, means that the map may be "incomplete".
-- A node after a way or relation that wasn't skipped gets "nodes must come first". Ways and relations may mix.
-- A name that XML 1.0 (fifth edition) doesn't allow, such as one with a no-break space, even where it would be ignored. Names such as `straße` are valid.
-- Another root, a DOCTYPE, broken markup, a mismatched closing tag, or anything but spacing and comments after the root.
-- A missing, doubled or invalid attribute among those that are read, which NOTES.md lists, or a road with no `nd`.
+Other roads are passed over. They aren't measured, but their faults are still listed. Classes are matched exactly, so `primary` doesn't take in `primary_link`. Every listed class gets a row under `(total)`, so a misspelt one stands out as 0.
 
-## Only some classes
-With `--osm`, `--only LIST` totals just the listed classes, such as those that cars can use. It works with `--summary` too. Here one class is misspelt:
-
-    tmp/main --osm --only primary,residental example/map.osm example/regions.txt
-
-    missing: road 101 lacks point 99
-    unused: point 6
-    region     class       segments    metres
-    West End   (all)              1   761.842
-    West End   primary            1   761.842
-    Old Town   (all)              1   686.662
-    Old Town   primary            1   686.662
-    (outside)  (all)              0     0.000
-    (total)    (all)              2  1448.504
-    (total)    primary            2  1448.504
-    (total)    residental         0     0.000
-
-    roads: 1
-    roads passed over: 1
-    roads with missing points: 1
-    ...
-
-**The list.** LIST is one or more classes with commas between them. Each is `(other)`, which a shell needs in quotes, or is made of ASCII letters, digits and underscores. They're matched exactly, so `primary` takes in neither `primary_link` nor `Primary`. Their order doesn't matter, and neither does listing one twice. Any other LIST, a second `--only`, or `--only` without `--osm` is a bad option.
-
-**The table.** Roads of any other class are passed over. They aren't measured, get no rows, and add nothing to any `(all)`. Under `(total)`, every listed class gets a row, even with no segments, so that a misspelt one stands out as 0.
-
-**The counts and faults.** `roads` counts the roads of the listed classes, and `roads passed over` the rest. A road whose number came before is a repeat, whatever the class of either, and counts in neither line. The faults are the same as without `--only`, so a road that's passed over is still reported if it lacks a point, as the footway 101 is above, and the points that it names are still used.
+NOTES.md has the finer rules for both kinds of map.
 
 ## Limits
-These can give wrong totals with exit code 0 and no warning.
+Lengths are great circles on a sphere of radius 6,371.0088 km. They can differ from a survey's by up to about 0.6%, and they take no account of hills.
 
-**Plain files**
-- **A file that's cut short can go unnoticed.** If `2 52.5170 13.3889` stops at `2 52.5170 1`, the point just moves. Check a download's size or checksum first.
-- **Road lines that are run together can go unnoticed.** If a file ends in `7 1 2` with no line feed, and is joined to one that begins `8 2 3`, they give one road, `7 1 28 2 3`. A line that's run onto the end of a comment is lost, in any file. So end each file with a line feed before you join them.
+### Wrong totals with no warning
+In plain files:
+- A file that's cut short can go unnoticed. If `2 52.5170 13.3889` stops at `2 52.5170 1`, the point just moves. Check a download's size or checksum first.
+- End each file with a line feed before you join it to another. Otherwise two roads can become one, and a line that's run onto the end of a comment is lost.
 - A file that's overwritten during a run can give a mix of the old and the new.
 
-**Regions**
+In regions:
 - A name that begins with `#`, such as `#1 District`, makes its line a comment.
 - Names that look the same are two regions if they differ inside, as by a no-break space.
 - A hole is cut from every later outline, so put an enclave's own outline before it.
 - An outline that holds nothing or crosses itself isn't refused, as when its corners are listed twice or out of order.
-- An edge along a pole from 180 to -180 always runs across the whole map. So draw a slice from pole to pole that crosses the 180th meridian as two outlines, or it gets the rest of the globe.
+- A slice from pole to pole that crosses the 180th meridian gets the rest of the globe, since its edges along the poles run across the whole map. Draw it as two outlines.
 
-**OpenStreetMap files**
-- An `error` under the root, an `osm` inside another and a `way` inside a way are ignored, as unknown elements. So is an `nd` with a zero-width joiner or a byte order mark in its name, since XML allows those.
+In OpenStreetMap files:
+- An `error` under the root, an `osm` inside another and a `way` inside a way are ignored, as unknown elements.
+- So is an `nd` with a zero-width joiner or a byte order mark in its name, since XML allows those. Its road is then measured without that point.
 - In a history file, a road that was deleted still counts by its earlier version.
 
-REGIONS is read first, then POINTS and ROADS, or MAP. Named pipes that are filled one by one in another order hang.
+### Time and memory
+A map of 70 million points, with its roads and 400 detailed regions, took about 1.3 GB and a minute and a half. A point takes the same memory with `--osm`, but XML takes two or three times as long to read.
 
-## Memory
-The hash table (src/sparse.stet) has groups of 64 slots (src/slots.stet). Each has a bitmap and a packed array of just its filled entries, so an empty slot costs two bits and a point 16 bytes. Arrays of the same length are kept side by side in a pool (src/pool.stet), so growing them leaves no holes. The table never holds its entries twice, even while it doubles or lists the unused points in order.
+The time to find a segment's region grows with the number of edges that cross its latitude. Outlines to the north or south add next to nothing, but many side by side are slow. At the latitude of a detailed city, 35 boxes made a run 1.6 times as long, and 200 made it 3.6 times.
 
-The hash has a random seed, so nobody can pick numbers that will collide and slow a run down. That makes the reported bytes vary a little from run to run, by about 1% at a million points. Nothing else in the report does.
+The reported bytes leave out the regions and the rest of the process. They vary a little between runs, since the hash has a random seed. Nothing else in the report does.
 
-| Points | Reported bytes per point | The whole process's peak, with points alone | Peak and time with roads and regions |
-|-:|-:|-:|-:|
-| 1 million | 17.3 | 18 MB | 54 MB, 1.2 s |
-| 12.6 million, just after a doubling | 16.9 | 227 MB | 261 MB, 16 s |
-| 70 million | 16.7 | 1,187 MB | 1,297 MB, 85 s |
-
-Those maps had about one road for every 14 points, and 400 regions of 2,000 corners. The reported bytes are the table's groups and pages at the end of the run. They leave out the regions, the line that's being read, and the pools' own lists, which take about 4 KB, and a few dozen bytes for each 16 KB page that a pool had at its largest.
-
-With `--osm`, a point costs the same. A way is held only until it closes, at about 25 bytes for each `nd`, and relations, tags and comments are read as they go by. Three million points in 574 MB of XML, with 400 regions and 40 classes, took 6 s and peaked at 56 MB, as the same plain files did in 2.5 s. Each class's row in the table takes up to about 110 bytes, so with 3,000 regions and 86,000 such rows the peak was 9 MB higher.
-
-The time to find a segment's region depends on how many edges cross its latitude. Outlines to the north or south, or a box around the world, add next to nothing, but many side by side are slow. With 10,000 in one row, a million points took 12 s. Beside a city of 20,000 corners, and at its latitude, 35 boxes made a run 1.6 times as long, and 200 made it 3.6 times.
+The regions are read first, then the points and then the roads. Named pipes that are filled one by one in another order hang.
 
 ## What's proved
-The proofs cover the work between reading the files and printing the report, in runs that finish. These jobs are only tested, and the rules below rely on them:
-- Reading the files and LIST, working out each segment's length, and printing the report.
-- With `--osm`, that no node is dropped or put out of order after it's read, and that no tag, relation or way that isn't a road is dropped. It's proved that no road is dropped, and no point from a plain file.
+The proofs cover the work between reading the files and printing the report, in runs that finish. They rely on the reading, the lengths and the printing, which are only tested. Below, a road that's skipped as a repeat counts only under "Repeats".
 
-Below, a road that's skipped as a repeat counts only under "Repeats".
-
-- **Points.** No point is lost, made up or mixed up with another, when an array moves, when the table doubles, or however the numbers collide. Each keeps the first coordinates that it was given, and the count of points is the count of different numbers.
+- **Points.** No point is lost, made up or mixed up with another, however the table grows or the numbers collide. Each keeps its first coordinates, and the count of points is the count of different numbers.
 - **Conflicts.** A line is flagged exactly when it disagrees with the first line that has its number.
 - **Repeats.** A road is skipped and flagged exactly when an earlier road has its number.
 - **Missing points.** A road is reported exactly when it names a point that wasn't given, along with all such points and no others.
 - **Unused points.** Each point that has no tag, and that no road, other way or relation names, is reported once, and no other is.
-- **Segments.** Each segment whose two ends were given is counted exactly once, between their first coordinates, unless `--only` passes its road over. Nothing is measured across a missing point, and the regions add up to the total.
-- **Classes.** With `--osm`, each segment that's measured counts toward its road's class, and no other. A region's classes add up exactly to its `(all)`, and a class's regions to its `(total)`. Each `(all)` is what plain files give for the same points and measured roads.
-- **Listed classes.** With `--only`, a listed class has the same segments and metres, in every region, as it has without it. Any other class has none, so each `(all)` is exactly the sum of the listed classes there. The rules for repeats, missing points and unused points still cover the roads that are passed over.
-- **Regions.** A segment goes to the first outline that holds its midpoint, or else to `(outside)`. An outline holds a midpoint if a line going east from it crosses an odd number of the outline's edges. So a rectangle holds just its inside and its southern and western borders. If a four-cornered outline is cut along a diagonal, each midpoint that it held is in exactly one half.
-- **Long edges.** No total comes from an outline with an edge that spans more than 180 degrees of longitude, other than one between -180 and 180 that has both ends at the same pole, or whose outline has every corner at -180 or 180. The check for such edges refuses no other outline.
-- **Midpoints.** A midpoint is halfway between its ends in latitude and in longitude, the short way around.
-- **Memory.** The table stores each point just once. The report's `bytes for points` is at least 16 a point plus two bits a slot, and at most 17.75 a point plus about 1 MB. That the table really takes that much is only tested, and the figure leaves out the roads' numbers and the regions.
-
-Start with the claims in src/survey.stet. `stet prove --list-claims` lists them all.
+- **Segments.** Each segment whose two ends were given is counted exactly once, unless `--only` passes its road over. Nothing is measured across a missing point, and the regions add up to the total.
+- **Regions.** A segment goes to the first outline that holds its midpoint, or else to `(outside)`. The midpoint is halfway in latitude and in longitude, the short way around. An outline holds it if a line going east from it crosses an odd number of the outline's edges.
+- **Long edges.** No total comes from an outline with an edge of more than 180 degrees, except in the two cases above. That check refuses no other outline.
+- **Classes.** Each measured segment counts toward its road's class and no other. The rows add up by region and by class, and each `(all)` is what plain files give for the same measured roads. With `--only`, a listed class keeps its figures, and any other has none.
+- **Memory.** The table stores each point just once. The report's `bytes for points` is at least 16 a point plus two bits a slot, and at most 17.75 a point plus about 1 MB.
 
 ## What's only tested
-- Reading and parsing the files, line numbers, the counts of roads and faults, and the report's wording and order, against a model, on damaged input, and on a map of three million points.
-- Reading OpenStreetMap XML: that every node is taken in order, which ways are roads, their classes, the refusals, and the table's rows and their order, on examples, against a model and on damaged input.
-- Reading `--only` and refusing a bad one, on examples. Its rows and counts, against a model and on a map of a million points.
-- That a map which is cut short never gives totals, on samples with each kind of markup that are cut at every byte.
-- That 190 MB of XML on one line gives the same `(all)` rows as plain files, and that reading it peaks within 4 MB of reading them.
-- That a line which is commented out never counts, after each invisible mark and mixes of them. That coordinates round as they're written, on generated ones of up to 269 digits. That names are refused just as XML says, at the ends of each of its ranges and on generated characters.
-- That region lines which are run together are refused, and that other names aren't, on generated files and against a plain version of the rule.
-- Distances, against known ones and a second formula. The claims about totals use the same distances as the code.
-- That a lookup tries at most five times the edges that cross its latitude, plus 16, on generated outlines. That boxes far to the south or around the world don't double a run's time in a detailed outline, or add 2 MB to its peak, on a million points.
-- That the table's searches end, and that no valid map makes the program panic, including with keys that all collide.
-- That numbers which crowd together in one run don't in the next.
-- That the reported bytes are real. The sizes of an entry, a group and a page are tested against what the heap is asked for, and a whole table against a walk of all that it holds. Another test checks that listing the unused points doesn't copy the table.
+- Reading the files and options is tested on examples, against slow models and on damaged input. That includes rounding, comments, line numbers, which ways are roads, and that a map in XML that's cut short never gives totals.
+- With `--osm`, it's only tested that every node reaches the totals in order, and that no tag, relation or other way is dropped. It's proved that no road is dropped after it's read, and no point from a plain file.
+- Each segment's length is tested against known distances and a second formula.
+- The report's wording, its order and its counts of roads and faults are tested against the models.
+- Tests check that the reported bytes are real, that the table's searches end, and that no valid map makes the program panic. Indexes and sums that aren't proved safe are checked at run time, and so is that a doubling of the table meets no key twice.
+- Tests check that chosen numbers and far-off boxes don't slow a run, and that XML takes little more memory than plain files. The whole process's peak is otherwise only measured by hand.
 
-The whole process's peak, including during a doubling, is otherwise only measured by hand, as above.
+## Working on it
+`stet prove` proves the claims, and `stet test --scripts` runs the tests.
 
-Indexes and sums that the compiler doesn't prove safe are checked at run time, and so is that a doubling meets no key twice.
+| In src/ | What it does |
+|-|-|
+| main, command_line, input | These run the command, and read its options and files. |
+| lines, long_edges, osm, xml, scanner | These parse and check the files. They return the types in features, or fail with those in problems. |
+| survey | This finds the faults, and has the main claims. Start here. |
+| totals, classes, regions, shapes, earth | These measure each segment, find its region and add it up. |
+| points, sparse, slots, pool, merge | These are the hash table. Each group of 64 slots has a bitmap and a packed array of its filled entries, so an empty slot costs two bits. |
+| report, columns | These word and lay out the report. |
+| scenes/ | These tests run the whole program, with a file for each subject. |
