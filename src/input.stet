@@ -28,8 +28,6 @@ pub fn read_regions(file: cli.File) -> Regions {
   var outlines = List<Outline>()
   spec var parsed = List<Outline>()
   each_line(file, (_, line) => {
-    invariant outlines == parsed
-
     outline = lines.parse_outline(line)
     spec parsed += [outline]
     outlines.push(outline)

@@ -333,13 +333,10 @@ pub fn Survey.finish<E>(take self, flag: fn(Finding) fails E) -> Summary {
 
   var unused = (take @points).into_unused()
   spec all_unused = unused
-  spec at_start = summary
   while unused.next() is some(number) {
     invariant every other: Int {
       flag_unused(other).calls.size + unused.count_of(other) == all_unused.count_of(other)
     }
-
-    invariant summary.counts.unused_points == at_start.counts.unused_points + flag_unused.calls.size
 
     summary.counts.unused_points += 1
     flag_unused(number, flag)
