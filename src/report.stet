@@ -54,22 +54,22 @@ fn count_lines(summary: Summary) -> Text {
 // There can be dozens of rows for each region, so they aren't kept. They're made once to be
 // measured, and again to be printed. Plain files have no classes, so they get just the (all) rows.
 fn print_table<E>(summary: Summary, has_classes: Bool, print: fn([u8]) fails E) {
-  classes = ClassesByRegion.new(summary.by_class, summary.by_region.size)
   var layout = Columns.new([:left, if has_classes { :left } else { :hidden }, :right, :right])
   layout.widen_for(headings)
-  each_row(summary, classes, (region, class, _) => layout.widen_for([region, class]))
+  each_row(summary, (region, class, _) => layout.widen_for([region, class]))
 
   // No figure is wider than the sum of them all.
   layout.widen_for(["", "", "{summary.overall.segments}", metres(summary.overall)])
 
   print(layout.line(headings))
-  each_row(summary, classes, (region, class, total) => {
+  each_row(summary, (region, class, total) => {
     print(layout.line([region, class, "{total.segments}", metres(total)]))
   })
 }
 
 // Calls `handle` with each row's region, class and total, in the table's order.
-fn each_row<E>(summary: Summary, classes: ClassesByRegion, handle: fn(Str, Str, Total) fails E) {
+fn each_row<E>(summary: Summary, handle: fn(Str, Str, Total) fails E) {
+  classes = ClassesByRegion.new(summary.by_class, summary.by_region.size)
   for region in 0..summary.by_region.size {
     if region != outside { each_region_row(summary, classes, region, handle) }
   }
